@@ -1,0 +1,31 @@
+// An operator's description of an API: its record types, and what each part of a result costs.
+import json { Json }
+
+const name_bytes = ascii_set_where(c => c.is_letter() or c.is_digit() or c == '_' or c == '-')
+
+// The name of a schema, a record type or a field. It has no dot, since dots join names into paths.
+pub type Name = Text
+  where 1 <= it.size <= 64 and it.bytes.all(c => name_bytes.has(c)),
+    "must be 1 to 64 letters, digits, underscores or hyphens"
+
+pub const max_page_size = 1_000_000
+
+pub type PageSize = Int where 1 <= it <= max_page_size
+pub type UnitCost = Int where 0 <= it <= 1_000_000
+
+// No cost has a default, so that nothing becomes free because an operator forgot to price it.
+pub data Field is Json {
+  cost: UnitCost,                   // for each time that the field is fetched
+  record_type: Name? = none,        // none for a plain value
+  max_page_size: PageSize? = none,  // none unless it's a list
+}
+
+pub data RecordType is Json {
+  cost: UnitCost,  // for each record in a result
+  fields: Map<Name, Field> = Map(),
+}
+
+pub data Schema is Json {
+  fields: Map<Name, Field>,  // those that a request can start from
+  types: Map<Name, RecordType> = Map(),
+}
