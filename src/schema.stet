@@ -1,5 +1,6 @@
 // An operator's description of an API: its record types, and what each part of a result costs.
 import json { Json }
+import ./problem
 
 const name_bytes = ascii_set_where(c => c.is_letter() or c.is_digit() or c == '_' or c == '-')
 
@@ -28,4 +29,24 @@ pub data RecordType is Json {
 pub data Schema is Json {
   fields: Map<Name, Field>,  // those that a request can start from
   types: Map<Name, RecordType> = Map(),
+}
+
+// Fails unless every record and list is of a type that's declared. Types may refer to each other in
+// a cycle, since a request only goes as deep as it's written.
+pub fn Schema.check(self) {
+  @check_fields(@fields, "fields")
+  for name, record_type in @types { @check_fields(record_type.fields, "types.{name}.fields") }
+}
+
+fn Schema.check_fields(self, fields: Map<Name, Field>, parent: Str) {
+  for name, field in fields {
+    path = "{parent}.{name}.record_type"
+    if field.record_type is some(type_name) {
+      if not @types.has(type_name) {
+        fail problem.at(path, "unknown_type", "isn't a declared type")
+      }
+    } else if field.max_page_size is not none {
+      fail problem.at(path, "type_needed", "is needed for a list")
+    }
+  }
 }

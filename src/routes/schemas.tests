@@ -28,3 +28,30 @@ test "a missing or negative cost, or a bad name, is refused" {
     }
   })
 }
+
+test "a record or a list needs a declared type" {
+  with_server(() => {
+    misspelled = operator().put("/schemas/shop", shop_json.replace(`"Item": {`, `"Itme": {`))
+    expect misspelled.status() == 422 and misspelled.text_at("error") == "unknown_type"
+    expect misspelled.text_at("field") == "types.Order.fields.items.record_type"
+
+    untyped = operator().put("/schemas/shop", `{"fields":{"a":{"cost":1,"max_page_size":5}}}`)
+    expect untyped.status() == 422 and untyped.text_at("error") == "type_needed"
+    expect operator().get("/schemas/shop").status() == 404
+  })
+}
+
+test "schemas are read, listed in pages and removed" {
+  with_server(() => {
+    for name in ["shop", "old-shop"] { _ = operator().put("/schemas/{name}", shop_json) }
+    expect gateway().get("/schemas/shop").int_at("types.Customer.fields.credit.cost") == 5
+
+    first = operator().get("/schemas?limit=1")
+    expect first.json_at("schemas") == `["old-shop"]`
+    expect operator().get("/schemas?from={first.text_at("next")}").json_at("schemas") == `["shop"]`
+
+    expect gateway().delete("/schemas/shop").status() == 403
+    expect operator().delete("/schemas/shop").status() == 204
+    expect operator().delete("/schemas/shop").status() == 404
+  })
+}
