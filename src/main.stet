@@ -8,11 +8,13 @@ import server/config
 import server/http
 import server/saved_state
 import ./access
+import ./routes/charges
 import ./routes/schemas
 import ./state { database }
 
 fn add_routes(edit router: http.Router<Text>) {
   schemas.add_routes(edit router)
+  charges.add_routes(edit router)
   router.health("/healthz", () => true)
 }
 

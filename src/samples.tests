@@ -1,4 +1,8 @@
 // A small shop, which the tests share.
+import json
+import ./cost { Branch }
+import ./query { Query }
+import ./schema { Schema }
 
 pub const shop_json = """
   \{"fields": \{
@@ -16,3 +20,26 @@ pub const shop_json = """
     "Item": \{"cost": 1, "fields": \{"sku": \{"cost": 0}}},
     "Tag": \{"cost": 1}}}
   """
+
+pub fn shop_query(fields: Str) -> Text { `{"schema":"shop","fields":` + fields + "}" }
+
+pub fn shop_plan(query: Str) -> List<Branch> {
+  json.decode<Query>(query).plan(json.decode<Schema>(shop_json))
+}
+
+// Customers, their orders and each order's items. This costs
+// 2 + customers * (3 + orders * (3 + items)).
+pub fn orders_query(customers: Int, orders: Int, items: Int) -> Text {
+  item_list = `"items":{"page_size":` + "{items}" + `,"fields":{"sku":{}}}`
+  order_list = `"orders":{"page_size":` + "{orders}" + `,"fields":{` + item_list + "}}"
+  shop_query(
+    `{"customers":{"page_size":` + "{customers}" + `,"fields":{"name":{},` + order_list + "}}}"
+  )
+}
+
+// Customers, and then their orders and each order's customer, `rounds` times over. Every page has
+// 100 records, and it's 1 + 2 * rounds levels deep.
+pub fn circular_query(rounds: Int) -> Text {
+  down = `"orders":{"page_size":100,"fields":{"customer":{"fields":{`.repeat(rounds)
+  shop_query(`{"customers":{"page_size":100,"fields":{` + down + "}}}}".repeat(rounds) + "}}}")
+}

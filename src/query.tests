@@ -1,0 +1,51 @@
+import error
+import ./samples { circular_query, orders_query, shop_plan, shop_query }
+
+fn price_of(query: Str) -> Int { cost.total_price(shop_plan(query)) }
+
+test "nested pages multiply" {
+  expect price_of(orders_query(1, 1, 1)) == 9
+  expect price_of(orders_query(10, 10, 10)) == 1_332
+  expect price_of(orders_query(100, 50, 20)) == 115_302
+}
+
+test "a plain value is paid for once for each record" {
+  expect price_of(shop_query(`{"version":{}}`)) == 0
+  expect price_of(shop_query(`{"customers":{"page_size":10,"fields":{"credit":{}}}}`)) == 62
+}
+
+test "a field that's asked for twice is paid for twice" {
+  expect price_of(shop_query(`{"tags":{"page_size":10},"more":{"field":"tags","page_size":5}}`))
+    == 17
+}
+
+test "a cost too large to count is priceless, and doesn't wrap around" {
+  expect price_of(circular_query(1)) == 30_302
+  expect price_of(circular_query(15)) == cost.priceless
+}
+
+fn problem_with(query: Str) -> Text {
+  _ = shop_plan(query) catch error.Error(e) { return "{e.code} at {error.field_of(e)}" }
+  "none"
+}
+
+test "a query that doesn't fit the schema is refused, with the place" {
+  for (fields, expected) in [
+    (`{}`, "no_fields at fields"),
+    (`{"orders":{"page_size":1}}`, "unknown_field at orders"),
+    (`{"version":{"field":"nothing"}}`, "unknown_field at version"),
+    (`{"tags":{}}`, "page_size_needed at tags"),
+    (`{"tags":{"page_size":1001}}`, "page_too_large at tags"),
+    (`{"tags":{"page_size":1000}}`, "none"),
+    (`{"version":{"page_size":1}}`, "not_a_list at version"),
+    (`{"version":{"fields":{"a":{}}}}`, "not_a_record at version"),
+    (`{"customers":{"page_size":1,"fields":{"sku":{}}}}`, "unknown_field at customers.sku"),
+  ] {
+    expect problem_with(shop_query(fields)) == expected
+  }
+}
+
+test "a query may be 32 levels deep" {
+  expect problem_with(circular_query(15).replace(`"fields":{}`, `"fields":{"name":{}}`)) == "none"
+  expect problem_with(circular_query(16)).starts_with("too_deep")
+}
