@@ -8,12 +8,14 @@ import server/config
 import server/http
 import server/saved_state
 import ./access
+import ./routes/allowances
 import ./routes/charges
 import ./routes/schemas
 import ./state { database }
 
 fn add_routes(edit router: http.Router<Text>) {
   schemas.add_routes(edit router)
+  allowances.add_routes(edit router)
   charges.add_routes(edit router)
   router.health("/healthz", () => true)
 }
@@ -26,7 +28,7 @@ pub fn main() {
   http_config = http.Config {
     max_body: 1 << 20,
     staff_role: access.operator_role,
-    logged_params: ["name"],
+    logged_params: ["name", "caller"],
   }
 
   // Check the settings first, since opening the data may upgrade it, and that can't be undone.

@@ -1,5 +1,6 @@
 // What the scenes share. They run the real server on a simulated network, disk and clock.
-import server/scenarios { TestClient, as_user }
+import json
+import server/scenarios { Reply, TestClient, as_user }
 import ./main
 
 pub fn with_server(scene: fn()) {
@@ -15,3 +16,10 @@ pub fn client(name: Str) -> TestClient {
 
 pub fn operator() -> TestClient { client("olga") }
 pub fn gateway() -> TestClient { client("edge") }
+
+pub fn set_limits(caller: Str, ceiling: Int, refill_per_hour: Int) -> Reply {
+  limits = json.object().put("ceiling", ceiling).put("refill_per_hour", refill_per_hour)
+  operator().put("/allowances/{caller}", limits.finish())
+}
+
+pub fn available(caller: Str) -> Int { gateway().get("/allowances/{caller}").int_at("available") }

@@ -1,0 +1,63 @@
+// One caller's steadily refilling allowance of points.
+import json { Json }
+import server/store
+import ./cost { Points }
+
+pub data Limits is Json { ceiling: Points, refill_per_hour: Points }
+
+// A balance is kept in parts of a point, one for each millisecond of an hour. So a millisecond
+// refills a whole number of parts, and nothing is lost to rounding, however often it's used.
+pub const parts_per_point = 3_600_000
+
+pub type Allowance {
+  pub readonly limits: Limits,
+  pub readonly parts: Int,
+  pub readonly as_of: Moment,
+}
+  // It's never overdrawn, and never above its ceiling.
+  claim 0 <= @parts <= @limits.ceiling * parts_per_point
+
+pub Allowance is store.Row
+
+pub fn Allowance.full(limits: Limits, now: Moment) -> Allowance {
+  claim result.available() == limits.ceiling
+
+  Allowance { limits, parts: limits.ceiling * parts_per_point, as_of: now }
+}
+
+// The whole points that can be spent.
+pub fn Allowance.available(self) -> Points {
+  claim result * parts_per_point <= @parts < (result + 1) * parts_per_point
+  claim result <= @limits.ceiling
+
+  @parts / parts_per_point
+}
+
+// Returns the allowance as it is at `now`. If the clock has gone back, it gains and loses nothing.
+pub fn Allowance.at(self, now: Moment) -> Allowance {
+  claim result.limits == @limits and result.as_of == now
+  claim result.parts == min(
+    @parts + max(now.ms() - @as_of.ms(), 0) * @limits.refill_per_hour,
+    @limits.ceiling * parts_per_point,
+  )
+
+  elapsed_ms = max(now.ms() - @as_of.ms(), 0)
+  earned = i128(elapsed_ms) * i128(@limits.refill_per_hour)
+  room = @limits.ceiling * parts_per_point - @parts
+  Allowance { limits: @limits, parts: @parts + Int(min(earned, i128(room))), as_of: now }
+}
+
+// The time until `now` refills at the old rate. A higher ceiling adds room, but no points.
+pub fn Allowance.with_limits(self, limits: Limits, now: Moment) -> Allowance {
+  claim result.limits == limits
+  claim result.available() == min(@at(now).available(), limits.ceiling)
+
+  Allowance { limits, parts: min(@at(now).parts, limits.ceiling * parts_per_point), as_of: now }
+}
+
+// A caller who checks in along the way ends up with just as much as one who doesn't.
+pub proof fn refill_is_steady(allowance: Allowance, first: Moment, second: Moment) {
+  require allowance.as_of <= first <= second
+
+  claim allowance.at(first).at(second) == allowance.at(second)
+}
