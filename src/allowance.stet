@@ -1,7 +1,7 @@
 // One caller's steadily refilling allowance of points.
 import json { Json }
 import server/store
-import ./cost { Points }
+import ./cost { Points, Price }
 
 pub data Limits is Json { ceiling: Points, refill_per_hour: Points }
 
@@ -53,6 +53,26 @@ pub fn Allowance.with_limits(self, limits: Limits, now: Moment) -> Allowance {
   claim result.available() == min(@at(now).available(), limits.ceiling)
 
   Allowance { limits, parts: min(@at(now).parts, limits.ceiling * parts_per_point), as_of: now }
+}
+
+pub fn Allowance.spend(edit self, points: Points) {
+  require points <= @available()
+
+  @parts -= points * parts_per_point
+}
+
+// Returns how many seconds of refilling it takes to afford `price`, or none if no wait is enough.
+pub fn Allowance.seconds_until(self, price: Price) -> Int? {
+  require price > @available()
+
+  spec per_second = 1_000 * @limits.refill_per_hour
+  claim (result is none) == (price > @limits.ceiling or per_second == 0)
+  claim if result is some(seconds) {
+    @parts + (seconds - 1) * per_second < price * parts_per_point <= @parts + seconds * per_second
+  }
+
+  if price > @limits.ceiling or @limits.refill_per_hour == 0 { return none }
+  (price * parts_per_point - @parts).ceil_div(1_000 * @limits.refill_per_hour)
 }
 
 // A caller who checks in along the way ends up with just as much as one who doesn't.

@@ -31,9 +31,15 @@ pub fn main() {
     logged_params: ["name", "caller"],
   }
 
+  // A gateway sends a key with every request, and only retries for as long as its own caller waits.
+  store_options = saved_state.Options {
+    idempotency_key_ttl: 10m,
+    max_idempotency_keys_per_caller: system.no_limit,
+  }
+
   // Check the settings first, since opening the data may upgrade it, and that can't be undone.
   http_config.validate(host)
-  with saved_state.Store = database.open() {
+  with saved_state.Store = database.open(store_options) {
     cores.each(config.core_count(port), _ => {
       http.serve(
         host,

@@ -1,15 +1,19 @@
-// The routes by which gateways have requests priced.
+// The routes by which gateways have requests priced and charged.
 import json { Json }
-import server/http { Request }
+import server/http { Request, Response }
 import server/verbs { Verbs }
 import ../access { Gateway }
 import ../cost { Points }
+import ../ledger { Refusal }
 import ../query { Query }
-import ../state { database }
+import ../state { CallerId, database }
 
 pub fn add_routes(edit router: http.Router<Text>) {
   // A query comes from a gateway's own callers, and its size bounds the work of pricing it.
-  router.with(http.Options { max_body: 65_536 }, group => { group.read("POST /quotes", quote) })
+  router.with(http.Options { max_body: 65_536 }, group => {
+    group.read("POST /quotes", quote)
+    group.write("POST /allowances/:caller/charges", charge)
+  })
 }
 
 // In every reply, a cost is null if it's more than any allowance can hold.
@@ -18,4 +22,43 @@ Quote is Json { writes_null = true }
 
 fn quote(_: Gateway, request: Request, query: Query) -> Quote {
   database.read(request, state => Quote { cost: Points.of(cost.total_price(state.plan(query))) })
+}
+
+data Charged is Json { cost: Points, available: Points }
+
+// The decision is made inside the change, so that no other request can spend the same points.
+fn charge(gateway: Gateway, request: Request, caller: CallerId, query: Query) -> Response {
+  database.write(request, gateway, (state, tx) => {
+    plan = state.plan(query)
+    match ledger.charge(edit state, caller, plan, tx.now) {
+      :charged(receipt) =>
+        http.json_of(201, Charged { cost: receipt.cost, available: receipt.available })
+      :refused(refusal) => refuse(refusal)
+    }
+  })
+}
+
+data Refused {
+  error: Text = "over_allowance",
+  message: Text = "the request costs more than the caller's allowance holds",
+  cost: Points?,
+  available: Points,
+  retry_after_seconds: Int?,
+}
+
+Refused is Json { writes_null = true }
+
+fn refuse(refusal: Refusal) -> Response {
+  body = Refused {
+    cost: Points.of(refusal.price),
+    available: refusal.available,
+    retry_after_seconds: refusal.wait_seconds,
+  }
+
+  response = http.json(429, json.encode(body))
+  if refusal.wait_seconds is some(seconds) {
+    response.header("retry-after", "{seconds}")
+  } else {
+    response
+  }
 }

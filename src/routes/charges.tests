@@ -1,6 +1,7 @@
-import server/scenarios
+import tasks
+import server/scenarios { Reply, wait }
 import ../samples { circular_query, orders_query, shop_json, shop_query }
-import ../scenes { gateway, operator, with_server }
+import ../scenes { available, gateway, operator, set_limits, with_server }
 
 with scenarios
 
@@ -29,5 +30,71 @@ test "a query that can't be priced is refused" {
     // If one of the two were dropped, the gateway might run the one that wasn't priced.
     repeated_key = shop_query(`{"tags":{"page_size":1000},"tags":{"page_size":1}}`)
     expect gateway().post("/quotes", repeated_key).status() == 400
+  })
+}
+
+fn submit(query: Str) -> Reply { gateway().post("/allowances/ann/charges", query) }
+
+// This costs one point more than its page size.
+fn tags_query(page_size: Int) -> Text { shop_query(`{"tags":{"page_size":` + "{page_size}}}") }
+
+test "a request is charged its quote, down to the last point, and a refused one costs nothing" {
+  with_shop(() => {
+    expect submit(tags_query(1)).status() == 404
+    for caller in ["ann", "bo"] { _ = set_limits(caller, 100, 0) }
+
+    charged = submit(tags_query(59))
+    expect charged.status() == 201
+    expect charged.int_at("cost") == 60 and charged.int_at("available") == 40
+
+    refused = submit(tags_query(40))
+    expect refused.status() == 429
+    expect refused.int_at("cost") == 41 and refused.int_at("available") == 40
+
+    expect submit(tags_query(39)).int_at("available") == 0
+    expect available("bo") == 100
+  })
+}
+
+test "a refusal says how long to wait, if waiting will help" {
+  with_shop(() => {
+    _ = set_limits("ann", 100, 3_600)
+    _ = submit(tags_query(99))
+    refused = submit(tags_query(29))
+    expect refused.int_at("retry_after_seconds") == 30 and refused.header("retry-after") == "30"
+    wait(29s)
+    expect submit(tags_query(29)).status() == 429
+    wait(1s)
+    expect submit(tags_query(29)).status() == 201
+
+    expect submit(tags_query(100)).json_at("retry_after_seconds") == "null"
+  })
+}
+
+test "even the largest allowance can't pay for a request that's too costly to count" {
+  with_shop(() => {
+    _ = set_limits("ann", 1_000_000_000_000, 0)
+    refused = submit(circular_query(15))
+    expect refused.status() == 429 and refused.json_at("cost") == "null"
+  })
+}
+
+test "requests that arrive together don't spend the same points" {
+  with_shop(() => {
+    _ = set_limits("ann", 100, 0)
+    statuses = simulate(only: [], () => tasks.map_index(4, _ => submit(tags_query(39)).status()))
+    expect statuses.sorted() == [201, 201, 429, 429]
+    expect available("ann") == 20
+  })
+}
+
+test "whatever fails, an acknowledged charge is kept, and a retry isn't charged again" {
+  with_shop(() => {
+    _ = set_limits("ann", 100, 0)
+    retrying = gateway().with_header("idempotency-key", "first")
+    reply = simulate(() => retrying.post("/allowances/ann/charges", tags_query(9)))
+    if reply.end is :status(201) { expect available("ann") == 90 }
+    expect retrying.post("/allowances/ann/charges", tags_query(9)).status() == 201
+    expect available("ann") == 90
   })
 }
