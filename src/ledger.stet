@@ -1,12 +1,18 @@
 // Takes the cost of a request from its caller's allowance.
 import ./allowance { Allowance, parts_per_point }
 import ./cost { Branch, Points, Price, worst_total }
+import ./costliest { Share }
 import ./state { State }
 
 pub data Receipt { cost: Points, available: Points }
 
 // `wait_seconds` is how long until the same request is affordable, or none if it never will be.
-pub data Refusal { price: Price, available: Points, wait_seconds: Int? }
+pub data Refusal {
+  price: Price,
+  available: Points,
+  wait_seconds: Int?,
+  costliest_branch: List<Share>,
+}
 
 pub type Decision = charged(Receipt) | refused(Refusal)
 
@@ -35,13 +41,18 @@ pub fn charge(edit state: State, caller: Str, plan: List<Branch>, now: Moment) -
 
   var allowance = state.allowance_of(caller).at(now)
   price = cost.total_price(plan)
-  if price > allowance.available() { return :refused(refusal(allowance, price)) }
+  if price > allowance.available() { return :refused(refusal(allowance, plan, price)) }
 
   allowance.spend(price)
   state.allowances.put(caller, allowance)
   :charged(Receipt { cost: price, available: allowance.available() })
 }
 
-fn refusal(allowance: Allowance, price: Price) -> Refusal {
-  Refusal { price, available: allowance.available(), wait_seconds: allowance.seconds_until(price) }
+fn refusal(allowance: Allowance, plan: [Branch], price: Price) -> Refusal {
+  Refusal {
+    price,
+    available: allowance.available(),
+    wait_seconds: allowance.seconds_until(price),
+    costliest_branch: costliest.branch(plan),
+  }
 }

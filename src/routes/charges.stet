@@ -4,6 +4,7 @@ import server/http { Request, Response }
 import server/verbs { Verbs }
 import ../access { Gateway }
 import ../cost { Points }
+import ../costliest { Share }
 import ../ledger { Refusal }
 import ../query { Query }
 import ../state { CallerId, database }
@@ -17,11 +18,22 @@ pub fn add_routes(edit router: http.Router<Text>) {
 }
 
 // In every reply, a cost is null if it's more than any allowance can hold.
-data Quote { cost: Points? }
+data FieldCost { path: Text, cost: Points? }
+FieldCost is Json { writes_null = true }
+
+fn field_costs(shares: [Share]) -> List<FieldCost> {
+  shares.map(share => FieldCost { path: share.path, cost: Points.of(share.price) })
+}
+
+data Quote { cost: Points?, costliest_branch: List<FieldCost> }
 Quote is Json { writes_null = true }
 
 fn quote(_: Gateway, request: Request, query: Query) -> Quote {
-  database.read(request, state => Quote { cost: Points.of(cost.total_price(state.plan(query))) })
+  plan = database.read(request, state => state.plan(query))
+  Quote {
+    cost: Points.of(cost.total_price(plan)),
+    costliest_branch: field_costs(costliest.branch(plan)),
+  }
 }
 
 data Charged is Json { cost: Points, available: Points }
@@ -44,6 +56,7 @@ data Refused {
   cost: Points?,
   available: Points,
   retry_after_seconds: Int?,
+  costliest_branch: List<FieldCost>,
 }
 
 Refused is Json { writes_null = true }
@@ -53,6 +66,7 @@ fn refuse(refusal: Refusal) -> Response {
     cost: Points.of(refusal.price),
     available: refusal.available,
     retry_after_seconds: refusal.wait_seconds,
+    costliest_branch: field_costs(refusal.costliest_branch),
   }
 
   response = http.json(429, json.encode(body))

@@ -98,3 +98,14 @@ test "whatever fails, an acknowledged charge is kept, and a retry isn't charged 
     expect available("ann") == 90
   })
 }
+
+test "a refusal and a quote name the costliest branch" {
+  with_shop(() => {
+    _ = set_limits("ann", 100, 0)
+    query = orders_query(10, 10, 10)
+    for reply in [submit(query), gateway().post("/quotes", query)] {
+      expect reply.int_at("costliest_branch.size") == 3
+      expect reply.json_at("costliest_branch.2") == `{"path":"customers.orders.items","cost":1200}`
+    }
+  })
+}
