@@ -1,5 +1,5 @@
 // The worst-case cost of a request.
-import ./schema { Name, PageSize, UnitCost }
+import ./schema { Name, PageSize, UnitCost, max_page_size }
 
 pub const max_points = 1_000_000_000_000
 
@@ -23,31 +23,37 @@ pub data Branch {
   children: List<Branch>,
 }
 
-// The cost of one fetch, if every page comes back full.
-pub spec fn worst_cost(branch: Branch) -> Int {
+// The cost of one fetch, if every page comes back full. Pages larger than `limit` are cut to it.
+pub spec fn limited_cost(branch: Branch, limit: PageSize) -> Int {
   claim result >= 0
 
-  per_record = branch.record_cost + branch.children.sum(child => worst_cost(child))
-  branch.fetch_cost + branch.page_size * per_record
+  per_record = branch.record_cost + branch.children.sum(child => limited_cost(child, limit))
+  branch.fetch_cost + min(branch.page_size, limit) * per_record
 }
 
-pub spec fn worst_total(branches: [Branch]) -> Int { branches.sum(branch => worst_cost(branch)) }
-
-pub fn price(branch: Branch) -> Price {
-  claim result == min(worst_cost(branch), priceless)
-
-  per_record = branch.record_cost + total_price(branch.children)
-  min(branch.fetch_cost + branch.page_size * per_record, priceless)
+pub spec fn limited_total(branches: [Branch], limit: PageSize) -> Int {
+  branches.sum(branch => limited_cost(branch, limit))
 }
 
-pub fn total_price(branches: [Branch]) -> Price {
-  claim result == min(worst_total(branches), priceless)
+// The same with the pages as they were asked for, since none is larger than max_page_size.
+pub spec fn worst_cost(branch: Branch) -> Int { limited_cost(branch, max_page_size) }
+pub spec fn worst_total(branches: [Branch]) -> Int { limited_total(branches, max_page_size) }
+
+pub fn price(branch: Branch, limit: PageSize = max_page_size) -> Price {
+  claim result == min(limited_cost(branch, limit), priceless)
+
+  per_record = branch.record_cost + total_price(branch.children, limit)
+  min(branch.fetch_cost + min(branch.page_size, limit) * per_record, priceless)
+}
+
+pub fn total_price(branches: [Branch], limit: PageSize = max_page_size) -> Price {
+  claim result == min(limited_total(branches, limit), priceless)
 
   var total: Price = 0
   for done, branch in branches {
-    invariant total == min(worst_total(branches[..done]), priceless)
+    invariant total == min(limited_total(branches[..done], limit), priceless)
 
-    total = min(total + price(branch), priceless)
+    total = min(total + price(branch, limit), priceless)
   }
 
   total

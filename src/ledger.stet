@@ -2,6 +2,7 @@
 import ./allowance { Allowance, parts_per_point }
 import ./cost { Branch, Points, Price, worst_total }
 import ./costliest { Share }
+import ./shrink
 import ./state { State }
 
 pub data Receipt { cost: Points, available: Points }
@@ -12,6 +13,7 @@ pub data Refusal {
   available: Points,
   wait_seconds: Int?,
   costliest_branch: List<Share>,
+  suggestion: List<Branch>?,
 }
 
 pub type Decision = charged(Receipt) | refused(Refusal)
@@ -36,6 +38,14 @@ pub fn charge(edit state: State, caller: Str, plan: List<Branch>, now: Moment) -
       and state.allowances.row(caller)?.parts == some(before.parts - quote * parts_per_point)
   }
 
+  claim if succeeds and held is some(before) and result is :refused(refused) {
+    match refused.suggestion {
+      some(smaller) =>
+        worst_total(smaller) <= before.available() and shrink.is_shrunk(smaller, plan)
+      none => cost.limited_total(plan, 1) > before.available()
+    }
+  }
+
   claim if fails or result is :refused(_) { identical(state, old state) }
   claim state.allowances.differs_only_at(old state.allowances, caller)
 
@@ -54,5 +64,6 @@ fn refusal(allowance: Allowance, plan: [Branch], price: Price) -> Refusal {
     available: allowance.available(),
     wait_seconds: allowance.seconds_until(price),
     costliest_branch: costliest.branch(plan),
+    suggestion: shrink.to_fit(plan, allowance.available()),
   }
 }

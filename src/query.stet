@@ -70,3 +70,18 @@ fn Selection.page_size_for(self, field: Field, path: Str) -> PageSize {
     (some(_), none) => fail problem.at(path, "not_a_list", "isn't a list, so it takes no page_size")
   }
 }
+
+// Returns the query with the page sizes of `plan`, which is its own plan or a shrunk copy of that.
+pub fn Query.with_page_sizes(self, plan: [Branch]) -> Query {
+  var resized = copy self
+  set_page_sizes(edit resized.fields, plan)
+  resized
+}
+
+fn set_page_sizes(edit selections: Map<Name, Selection>, branches: [Branch]) {
+  for branch in branches {
+    edit selection = selections.get(branch.key) else panic("each branch comes from a selection")
+    if selection.page_size is not none { selection.page_size = branch.page_size }
+    if edit selection.fields is some(children) { set_page_sizes(edit children, branch.children) }
+  }
+}

@@ -43,3 +43,35 @@ pub fn circular_query(rounds: Int) -> Text {
   down = `"orders":{"page_size":100,"fields":{"customer":{"fields":{`.repeat(rounds)
   shop_query(`{"customers":{"page_size":100,"fields":{` + down + "}}}}".repeat(rounds) + "}}}")
 }
+
+type Small = Int where 0 <= it <= 5
+type Depth = Int where 0 <= it <= 3
+
+pub data Part { depth: Depth, fetch_cost: Small, record_cost: Small, extra_records: Small }
+
+// A request of any shape, with numbers that are small enough for its result to be walked through.
+pub data Shape { parts: List<Part> }
+
+pub fn plan_of(shape: Shape) -> List<Branch> {
+  var plan = List<Branch>()
+  for at, part in shape.parts {
+    Part { depth, fetch_cost, record_cost, extra_records } = part
+    branch = Branch {
+      key: "f{at}",
+      fetch_cost,
+      record_cost,
+      page_size: 1 + extra_records,
+      children: [],
+    }
+
+    attach(edit plan, branch, depth)
+  }
+
+  plan
+}
+
+fn attach(edit siblings: List<Branch>, take branch: Branch, depth: Int) {
+  if depth == 0 or siblings.is_empty() { return siblings.push(branch) }
+  last = siblings.size - 1
+  attach(edit siblings[last].children, branch, depth - 1)
+}

@@ -45,10 +45,12 @@ fn charge(gateway: Gateway, request: Request, caller: CallerId, query: Query) ->
     match ledger.charge(edit state, caller, plan, tx.now) {
       :charged(receipt) =>
         http.json_of(201, Charged { cost: receipt.cost, available: receipt.available })
-      :refused(refusal) => refuse(refusal)
+      :refused(refusal) => refuse(query, refusal)
     }
   })
 }
+
+data Suggestion is Json { cost: Points, request: Query }
 
 data Refused {
   error: Text = "over_allowance",
@@ -57,19 +59,25 @@ data Refused {
   available: Points,
   retry_after_seconds: Int?,
   costliest_branch: List<FieldCost>,
+  suggestion: Suggestion?,
 }
 
 Refused is Json { writes_null = true }
 
-fn refuse(refusal: Refusal) -> Response {
+fn refuse(query: Query, refusal: Refusal) -> Response {
   body = Refused {
     cost: Points.of(refusal.price),
     available: refusal.available,
     retry_after_seconds: refusal.wait_seconds,
     costliest_branch: field_costs(refusal.costliest_branch),
+    suggestion: refusal.suggestion.map(smaller => Suggestion {
+      cost: cost.total_price(smaller),
+      request: query.with_page_sizes(smaller),
+    }),
   }
 
-  response = http.json(429, json.encode(body))
+  text = json.encode_deep(body) catch _ { panic("a query's depth is limited") }
+  response = http.json(429, text)
   if refusal.wait_seconds is some(seconds) {
     response.header("retry-after", "{seconds}")
   } else {

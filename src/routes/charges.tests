@@ -109,3 +109,26 @@ test "a refusal and a quote name the costliest branch" {
     }
   })
 }
+
+test "a refusal suggests a smaller request, which is accepted as it stands" {
+  with_shop(() => {
+    _ = set_limits("ann", 2_000, 0)
+    _ = submit(tags_query(499))
+    refused = submit(orders_query(100, 50, 20))
+    expect refused.json_at("suggestion.request") == orders_query(11, 10, 10)
+    expect refused.int_at("suggestion.cost") == 1_465
+    expect submit(refused.json_at("suggestion.request")).int_at("cost") == 1_465
+
+    _ = submit(tags_query(26))
+    expect available("ann") == 8
+    expect submit(orders_query(100, 50, 20)).json_at("suggestion") == "null"
+  })
+}
+
+test "a suggestion keeps the request's own keys, and gives page sizes only to lists" {
+  with_shop(() => {
+    _ = set_limits("ann", 8, 0)
+    query = shop_query(`{"version":{},"first":{"field":"tags","page_size":900}}`)
+    expect submit(query).json_at("suggestion.request") == query.replace("900", "7")
+  })
+}
