@@ -61,6 +61,11 @@ pub fn Allowance.spend(edit self, points: Points) {
   @parts -= points * parts_per_point
 }
 
+// Whatever doesn't fit under the ceiling is lost.
+pub fn Allowance.refund(edit self, points: Points) {
+  @parts = min(@parts + points * parts_per_point, @limits.ceiling * parts_per_point)
+}
+
 // Returns how many seconds of refilling it takes to afford `price`, or none if no wait is enough.
 pub fn Allowance.seconds_until(self, price: Price) -> Int? {
   require price > @available()

@@ -1,9 +1,13 @@
-// Takes the cost of a request from its caller's allowance.
+// Takes the cost of a request from its caller's allowance, and gives back what it didn't use.
+import error
+import json { Json }
 import ./allowance { Allowance, parts_per_point }
 import ./cost { Branch, Points, Price, worst_total }
 import ./costliest { Share }
+import ./schema { Name }
 import ./shrink
-import ./state { State }
+import ./state { Charge, State }
+import ./usage { Counted, actual_total, respects_pages }
 
 pub data Receipt { cost: Points, available: Points }
 
@@ -24,8 +28,14 @@ spec fn held_by(state: State, caller: Str, now: Moment) -> Allowance? {
   allowance.at(now)
 }
 
-// Fails if the caller has no allowance.
-pub fn charge(edit state: State, caller: Str, plan: List<Branch>, now: Moment) -> Decision {
+// Fails if the caller has no allowance. `id` has to be new.
+pub fn charge(
+  edit state: State,
+  caller: Str,
+  id: Str,
+  plan: List<Branch>,
+  now: Moment,
+) -> Decision {
   spec quote = worst_total(plan)
   spec held = held_by(old state, caller, now)
   claim fails == (held is none)
@@ -35,6 +45,7 @@ pub fn charge(edit state: State, caller: Str, plan: List<Branch>, now: Moment) -
 
   claim if succeeds and held is some(before) and result is :charged(receipt) {
     receipt.cost == quote
+      and state.charges.row((caller, id))?.plan == some(plan)
       and state.allowances.row(caller)?.parts == some(before.parts - quote * parts_per_point)
   }
 
@@ -55,6 +66,7 @@ pub fn charge(edit state: State, caller: Str, plan: List<Branch>, now: Moment) -
 
   allowance.spend(price)
   state.allowances.put(caller, allowance)
+  state.charges.insert((caller, id), Charge { cost: price, plan })
   :charged(Receipt { cost: price, available: allowance.available() })
 }
 
@@ -66,4 +78,52 @@ fn refusal(allowance: Allowance, plan: [Branch], price: Price) -> Refusal {
     costliest_branch: costliest.branch(plan),
     suggestion: shrink.to_fit(plan, allowance.available()),
   }
+}
+
+// `refunded` is the difference between the two costs, or as much of it as fits under the ceiling.
+pub data Settlement is Json {
+  quoted_cost: Points,
+  actual_cost: Points,
+  refunded: Points,
+  available: Points,
+}
+
+// Closes a charge. Fails if it isn't open, or if its request couldn't have had these counts.
+pub fn settle(
+  edit state: State,
+  caller: Str,
+  id: Str,
+  counts: Map<Name, Counted>,
+  now: Moment,
+) -> Settlement {
+  spec held = held_by(old state, caller, now)
+  spec open = (old state).charges.row((caller, id))
+  claim succeeds
+    == (held is not none and open is some(paid) and respects_pages(paid.plan, 1, counts))
+  claim if succeeds and held is some(before) and open is some(paid) {
+    unused = worst_total(paid.plan) - actual_total(paid.plan, 1, counts)
+    full = before.limits.ceiling * parts_per_point
+    0 <= unused <= paid.cost
+      and state.allowances.row(caller)?.parts
+        == some(min(before.parts + unused * parts_per_point, full))
+  }
+
+  claim if succeeds { state.charges.row((caller, id)) is none } else { identical(state, old state) }
+  claim state.allowances.differs_only_at(old state.allowances, caller)
+
+  var allowance = state.allowance_of(caller).at(now)
+  closing = state.charges.get((caller, id)) else fail no_open_charge()
+  actual_cost = usage.used(closing.plan, counts)
+
+  had = allowance.available()
+  allowance.refund(closing.cost - actual_cost)
+  state.allowances.put(caller, allowance)
+  state.charges.remove((caller, id))
+
+  available = allowance.available()
+  Settlement { quoted_cost: closing.cost, actual_cost, refunded: available - had, available }
+}
+
+fn no_open_charge() -> error.Error {
+  error.new(404, "that charge is unknown or settled", code: "no_open_charge")
 }

@@ -28,7 +28,7 @@ pub fn main() {
   http_config = http.Config {
     max_body: 1 << 20,
     staff_role: access.operator_role,
-    logged_params: ["name", "caller"],
+    logged_params: ["name", "caller", "id"],
   }
 
   // A gateway sends a key with every request, and only retries for as long as its own caller waits.

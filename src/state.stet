@@ -4,7 +4,7 @@ import server/saved_state { Tx }
 import server/store
 import ./access { operator_role }
 import ./allowance { Allowance }
-import ./cost { Branch }
+import ./cost { Branch, Points, total_price }
 import ./problem
 import ./query { Query }
 import ./schema { Schema }
@@ -12,9 +12,13 @@ import ./schema { Schema }
 // Whoever a gateway makes a request for, under whatever name it knows them by.
 pub type CallerId = Text where 1 <= it.size <= 256
 
+// A charge that hasn't been settled. It keeps its plan, so a later change of prices can't alter it.
+pub data Charge { cost: Points, plan: List<Branch> } where cost == total_price(plan)
+
 pub type State {
   pub schemas: store.Table<Text, Schema> = store.Table(),
-  pub allowances: store.Table<Text, Allowance> = store.Table(),  // by caller
+  pub allowances: store.Table<Text, Allowance> = store.Table(),    // by caller
+  pub charges: store.Table<(Text, Text), Charge> = store.Table(),  // by caller and id
 }
 
 pub State is store.Tables
@@ -33,7 +37,7 @@ pub fn State.allowance_of(self, caller: Str) -> Allowance {
 
 pub State is saved_state.Stored {
   fn rules(before: State, after: State, edit tx: Tx) {
-    State { schemas, allowances } = after
+    State { schemas, allowances, charges: _ } = after
     is_operator = tx.role >= operator_role
 
     same_prices = schemas.all_changes(before.schemas, (_, was, now) => was == now)

@@ -55,6 +55,9 @@ fn remove(operator: Operator, request: Request, caller: CallerId) -> Response {
   database.write(request, operator, (state, _) => {
     _ = state.allowance_of(caller)
     state.allowances.remove(caller)
+
+    // Otherwise these could be refunded to a new allowance of the same name, which never paid them.
+    _ = state.charges.remove_range(:under(caller))
     http.empty(204)
   })
 }

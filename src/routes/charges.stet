@@ -1,4 +1,4 @@
-// The routes by which gateways have requests priced and charged.
+// The routes by which gateways have requests priced, charged and settled.
 import json { Json }
 import server/http { Request, Response }
 import server/verbs { Verbs }
@@ -7,7 +7,9 @@ import ../cost { Points }
 import ../costliest { Share }
 import ../ledger { Refusal }
 import ../query { Query }
+import ../schema { Name }
 import ../state { CallerId, database }
+import ../usage { Counted }
 
 pub fn add_routes(edit router: http.Router<Text>) {
   // A query comes from a gateway's own callers, and its size bounds the work of pricing it.
@@ -15,6 +17,9 @@ pub fn add_routes(edit router: http.Router<Text>) {
     group.read("POST /quotes", quote)
     group.write("POST /allowances/:caller/charges", charge)
   })
+
+  // This has the server's larger limit, since counts can be a few times as long as their query.
+  router.write("POST /allowances/:caller/charges/:id/settlement", settle)
 }
 
 // In every reply, a cost is null if it's more than any allowance can hold.
@@ -36,15 +41,16 @@ fn quote(_: Gateway, request: Request, query: Query) -> Quote {
   }
 }
 
-data Charged is Json { cost: Points, available: Points }
+data Charged is Json { id: Text, cost: Points, available: Points }
 
 // The decision is made inside the change, so that no other request can spend the same points.
 fn charge(gateway: Gateway, request: Request, caller: CallerId, query: Query) -> Response {
   database.write(request, gateway, (state, tx) => {
     plan = state.plan(query)
-    match ledger.charge(edit state, caller, plan, tx.now) {
+    id = tx.new_id()
+    match ledger.charge(edit state, caller, id, plan, tx.now) {
       :charged(receipt) =>
-        http.json_of(201, Charged { cost: receipt.cost, available: receipt.available })
+        http.json_of(201, Charged { id, cost: receipt.cost, available: receipt.available })
       :refused(refusal) => refuse(query, refusal)
     }
   })
@@ -83,4 +89,18 @@ fn refuse(query: Query, refusal: Refusal) -> Response {
   } else {
     response
   }
+}
+
+data Outcome is Json { counts: Map<Name, Counted> }
+
+fn settle(
+  gateway: Gateway,
+  request: Request,
+  caller: CallerId,
+  id: Str,
+  outcome: Outcome,
+) -> Response {
+  database.write(request, gateway, (state, tx) => {
+    http.json_of(200, ledger.settle(edit state, caller, id, outcome.counts, tx.now))
+  })
 }

@@ -1,5 +1,5 @@
 import tasks
-import server/scenarios { Reply, wait }
+import server/scenarios { Reply, kill, start, wait }
 import ../samples { circular_query, orders_query, shop_json, shop_query }
 import ../scenes { available, gateway, operator, set_limits, with_server }
 
@@ -130,5 +130,106 @@ test "a suggestion keeps the request's own keys, and gives page sizes only to li
     _ = set_limits("ann", 8, 0)
     query = shop_query(`{"version":{},"first":{"field":"tags","page_size":900}}`)
     expect submit(query).json_at("suggestion.request") == query.replace("900", "7")
+  })
+}
+
+// Reports that this many tags came back.
+fn settle_tags(id: Str, count: Int, caller: Str = "ann") -> Reply {
+  counts = `{"counts":{"tags":{"count":` + "{count}}}}"
+  gateway().post("/allowances/{caller}/charges/{id}/settlement", counts)
+}
+
+// Gives Ann 100 points, and spends 60 of them on a page of 59 tags.
+fn open_charge(refill_per_hour: Int = 0) -> Text {
+  _ = set_limits("ann", 100, refill_per_hour)
+  submit(tags_query(59)).text_at("id")
+}
+
+test "the unused part comes back once, to the caller who paid" {
+  with_shop(() => {
+    id = open_charge()
+    _ = set_limits("bo", 100, 0)
+    expect settle_tags(id, 9, caller: "bo").text_at("error") == "no_open_charge"
+    expect settle_tags(id, 9).body
+      == `{"quoted_cost":60,"actual_cost":10,"refunded":50,"available":90}`
+    expect settle_tags(id, 9).status() == 404
+    expect available("ann") == 90
+  })
+}
+
+test "counts over the page size are refused, and can be corrected" {
+  with_shop(() => {
+    id = open_charge()
+    expect settle_tags(id, 60).status() == 422
+    expect settle_tags(id, -1).status() == 400
+    expect available("ann") == 40
+    expect settle_tags(id, 59).int_at("refunded") == 0
+  })
+}
+
+test "a refund stops at the ceiling, after a refill or after the ceiling is lowered" {
+  with_shop(() => {
+    id = open_charge(refill_per_hour: 3_600)
+    wait(55s)
+    settled = settle_tags(id, 0)
+    expect settled.int_at("refunded") == 5 and settled.int_at("available") == 100
+
+    next = open_charge()
+    _ = set_limits("ann", 50, 0)
+    expect settle_tags(next, 0).int_at("available") == 50
+  })
+}
+
+test "a charge is settled at the prices that it was quoted" {
+  with_shop(() => {
+    id = open_charge()
+    dearer = shop_json.replace(`"Tag": {"cost": 1}`, `"Tag": {"cost": 50}`)
+    expect operator().put("/schemas/shop", dearer).status() == 200
+    expect submit(tags_query(1)).int_at("cost") == 51
+    expect settle_tags(id, 9).int_at("actual_cost") == 10
+  })
+}
+
+test "a new allowance isn't refunded what a removed one paid" {
+  with_shop(() => {
+    id = open_charge()
+    expect operator().delete("/allowances/ann").status() == 204
+    _ = open_charge()
+    expect settle_tags(id, 0).status() == 404
+  })
+}
+
+test "settlements that arrive together refund once, beside a new charge" {
+  with_shop(() => {
+    id = open_charge()
+    statuses = simulate(only: [], () => tasks.map_index(3, i => {
+      if i == 0 { submit(tags_query(4)).status() } else { settle_tags(id, 49).status() }
+    }))
+
+    expect statuses.sorted() == [200, 201, 404]
+    expect available("ann") == 45
+  })
+}
+
+test "whatever fails, an acknowledged refund is kept, and a retry isn't refunded again" {
+  with_shop(() => {
+    id = open_charge()
+    reply = simulate(() => settle_tags(id, 49))
+    if reply.end is :status(200) { expect available("ann") == 50 }
+    _ = settle_tags(id, 49)
+    expect available("ann") == 50
+  })
+}
+
+test "the deepest request can be suggested, stored and settled" {
+  with_shop(() => {
+    _ = set_limits("ann", 1_000_000, 0)
+    deepest = circular_query(15).replace(`"fields":{}`, `"fields":{"credit":{}}`)
+    id = submit(submit(deepest).json_at("suggestion.request")).text_at("id")
+    kill()
+    start([])
+    settled = gateway()
+      .post("/allowances/ann/charges/{id}/settlement", `{"counts":{"customers":{"count":0}}}`)
+    expect settled.int_at("available") == 999_998
   })
 }
