@@ -9,7 +9,10 @@ import ./shrink
 import ./state { Charge, State }
 import ./usage { Counted, actual_total, respects_pages }
 
-pub data Receipt { cost: Points, available: Points }
+// After this, a charge stands in full. The request may have run, so nothing is refunded.
+pub const time_to_settle = 10m
+
+pub data Receipt is Json { id: Text, cost: Points, available: Points, expires_at: Moment }
 
 // `wait_seconds` is how long until the same request is affordable, or none if it never will be.
 pub data Refusal {
@@ -66,8 +69,9 @@ pub fn charge(
 
   allowance.spend(price)
   state.allowances.put(caller, allowance)
-  state.charges.insert((caller, id), Charge { cost: price, plan })
-  :charged(Receipt { cost: price, available: allowance.available() })
+  expires_at = now + time_to_settle
+  state.charges.insert((caller, id), Charge { cost: price, plan, expires_at })
+  :charged(Receipt { id, cost: price, available: allowance.available(), expires_at })
 }
 
 fn refusal(allowance: Allowance, plan: [Branch], price: Price) -> Refusal {
@@ -99,7 +103,10 @@ pub fn settle(
   spec held = held_by(old state, caller, now)
   spec open = (old state).charges.row((caller, id))
   claim succeeds
-    == (held is not none and open is some(paid) and respects_pages(paid.plan, 1, counts))
+    == (held is not none
+      and open is some(paid)
+      and now < paid.expires_at
+      and respects_pages(paid.plan, 1, counts))
   claim if succeeds and held is some(before) and open is some(paid) {
     unused = worst_total(paid.plan) - actual_total(paid.plan, 1, counts)
     full = before.limits.ceiling * parts_per_point
@@ -113,6 +120,7 @@ pub fn settle(
 
   var allowance = state.allowance_of(caller).at(now)
   closing = state.charges.get((caller, id)) else fail no_open_charge()
+  if now >= closing.expires_at { fail no_open_charge() }
   actual_cost = usage.used(closing.plan, counts)
 
   had = allowance.available()
@@ -125,5 +133,5 @@ pub fn settle(
 }
 
 fn no_open_charge() -> error.Error {
-  error.new(404, "that charge is unknown or settled", code: "no_open_charge")
+  error.new(404, "that charge is unknown, settled or expired", code: "no_open_charge")
 }

@@ -8,6 +8,7 @@ import server/config
 import server/http
 import server/saved_state
 import ./access
+import ./ledger
 import ./routes/allowances
 import ./routes/charges
 import ./routes/schemas
@@ -33,7 +34,7 @@ pub fn main() {
 
   // A gateway sends a key with every request, and only retries for as long as its own caller waits.
   store_options = saved_state.Options {
-    idempotency_key_ttl: 10m,
+    idempotency_key_ttl: ledger.time_to_settle,
     max_idempotency_keys_per_caller: system.no_limit,
   }
 

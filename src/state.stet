@@ -13,12 +13,20 @@ import ./schema { Schema }
 pub type CallerId = Text where 1 <= it.size <= 256
 
 // A charge that hasn't been settled. It keeps its plan, so a later change of prices can't alter it.
-pub data Charge { cost: Points, plan: List<Branch> } where cost == total_price(plan)
+pub data Charge { cost: Points, plan: List<Branch>, expires_at: Moment }
+  where cost == total_price(plan)
+
+pub data ChargeIndexes { expiry: store.Due }
+
+pub ChargeIndexes is store.Indexes<(Text, Text), Charge> {
+  fn add_keys(edit self, _key: (Text, Text), charge: Charge) { @expiry.add(charge.expires_at) }
+}
 
 pub type State {
   pub schemas: store.Table<Text, Schema> = store.Table(),
-  pub allowances: store.Table<Text, Allowance> = store.Table(),    // by caller
-  pub charges: store.Table<(Text, Text), Charge> = store.Table(),  // by caller and id
+  pub allowances: store.Table<Text, Allowance> = store.Table(),  // by caller
+  // by caller and id
+  pub charges: store.Table<(Text, Text), Charge, store.InMemory, ChargeIndexes> = store.Table(),
 }
 
 pub State is store.Tables

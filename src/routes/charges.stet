@@ -1,6 +1,8 @@
 // The routes by which gateways have requests priced, charged and settled.
 import json { Json }
 import server/http { Request, Response }
+import server/jobs
+import server/saved_state { Tx }
 import server/verbs { Verbs }
 import ../access { Gateway }
 import ../cost { Points }
@@ -8,7 +10,7 @@ import ../costliest { Share }
 import ../ledger { Refusal }
 import ../query { Query }
 import ../schema { Name }
-import ../state { CallerId, database }
+import ../state { CallerId, State, database }
 import ../usage { Counted }
 
 pub fn add_routes(edit router: http.Router<Text>) {
@@ -20,7 +22,13 @@ pub fn add_routes(edit router: http.Router<Text>) {
 
   // This has the server's larger limit, since counts can be a few times as long as their query.
   router.write("POST /allowances/:caller/charges/:id/settlement", settle)
+
+  router.background(
+    () => jobs.when_due(database, state => state.charges.times(it => it.expiry), forget)
+  )
 }
+
+fn forget(edit state: State, edit _tx: Tx, key: (Text, Text)) { state.charges.remove(key) }
 
 // In every reply, a cost is null if it's more than any allowance can hold.
 data FieldCost { path: Text, cost: Points? }
@@ -41,16 +49,12 @@ fn quote(_: Gateway, request: Request, query: Query) -> Quote {
   }
 }
 
-data Charged is Json { id: Text, cost: Points, available: Points }
-
 // The decision is made inside the change, so that no other request can spend the same points.
 fn charge(gateway: Gateway, request: Request, caller: CallerId, query: Query) -> Response {
   database.write(request, gateway, (state, tx) => {
     plan = state.plan(query)
-    id = tx.new_id()
-    match ledger.charge(edit state, caller, id, plan, tx.now) {
-      :charged(receipt) =>
-        http.json_of(201, Charged { id, cost: receipt.cost, available: receipt.available })
+    match ledger.charge(edit state, caller, tx.new_id(), plan, tx.now) {
+      :charged(receipt) => http.json_of(201, receipt)
       :refused(refusal) => refuse(query, refusal)
     }
   })

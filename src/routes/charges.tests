@@ -1,5 +1,5 @@
 import tasks
-import server/scenarios { Reply, kill, start, wait }
+import server/scenarios { Reply, kill, start, stored_rows, wait }
 import ../samples { circular_query, orders_query, shop_json, shop_query }
 import ../scenes { available, gateway, operator, set_limits, with_server }
 
@@ -231,5 +231,18 @@ test "the deepest request can be suggested, stored and settled" {
     settled = gateway()
       .post("/allowances/ann/charges/{id}/settlement", `{"counts":{"customers":{"count":0}}}`)
     expect settled.int_at("available") == 999_998
+  })
+}
+
+test "a charge that isn't settled in ten minutes stands in full, and is forgotten" {
+  with_shop(() => {
+    (early, late) = (open_charge(), submit(tags_query(19)).text_at("id"))
+    wait(599s)
+    expect settle_tags(early, 49).int_at("refunded") == 10
+    expect stored_rows("charges").size == 1
+    wait(5s)
+    expect settle_tags(late, 0).status() == 404
+    expect available("ann") == 30
+    expect stored_rows("charges").is_empty()
   })
 }
