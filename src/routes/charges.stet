@@ -51,12 +51,23 @@ fn quote(_: Gateway, request: Request, query: Query) -> Quote {
 
 // The decision is made inside the change, so that no other request can spend the same points.
 fn charge(gateway: Gateway, request: Request, caller: CallerId, query: Query) -> Response {
+  follow_clock_back(gateway, caller)
   database.write(request, gateway, (state, tx) => {
     plan = state.plan(query)
     match ledger.charge(edit state, caller, tx.new_id(), plan, tx.now) {
       :charged(receipt) => http.json_of(201, receipt)
       :refused(refusal) => refuse(query, refusal)
     }
+  })
+}
+
+// An allowance refills from when it was last saved, and a refusal saves nothing. So without this,
+// one that was emptied while the clock ran ahead would stay empty until that date came round.
+fn follow_clock_back(gateway: Gateway, caller: Str) {
+  saved = database.state().allowances.get(caller) else return
+  if saved.as_of <= Clock.now() { return }
+  database.change(gateway, (state, tx) => {
+    _ = state.allowances.update(caller, allowance => { allowance = allowance.at(tx.now) })
   })
 }
 

@@ -1,5 +1,5 @@
 import tasks
-import server/scenarios { Reply, kill, start, stored_rows, wait }
+import server/scenarios { Reply, kill, move_clock, start, stored_rows, wait }
 import ../samples { circular_query, orders_query, shop_json, shop_query }
 import ../scenes { available, gateway, operator, set_limits, with_server }
 
@@ -244,5 +244,18 @@ test "a charge that isn't settled in ten minutes stands in full, and is forgotte
     expect settle_tags(late, 0).status() == 404
     expect available("ann") == 30
     expect stored_rows("charges").is_empty()
+  })
+}
+
+test "an empty allowance goes on refilling after a clock that ran ahead is put right" {
+  with_shop(() => {
+    move_clock(24h * 365)
+    _ = set_limits("ann", 100, 3_600)
+    expect submit(tags_query(99)).int_at("available") == 0
+
+    move_clock(24h * -365)
+    expect submit(tags_query(29)).int_at("retry_after_seconds") == 30
+    wait(30s)
+    expect submit(tags_query(29)).status() == 201
   })
 }
