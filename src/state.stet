@@ -45,7 +45,7 @@ pub fn State.allowance_of(self, caller: Str) -> Allowance {
 
 pub State is saved_state.Stored {
   fn rules(before: State, after: State, edit tx: Tx) {
-    State { schemas, allowances, charges: _ } = after
+    State { schemas, allowances, charges } = after
     is_operator = tx.role >= operator_role
 
     same_prices = schemas.all_changes(before.schemas, (_, was, now) => was == now)
@@ -54,5 +54,32 @@ pub State is saved_state.Stored {
     same_limits =
       allowances.all_changes(before.allowances, (_, was, now) => was?.limits == now?.limits)
     tx.guard_rule("only an operator changes limits", is_operator or same_limits)
+
+    charges_are_fixed =
+      charges.all_changes(before.charges, (_, was, now) => was is none or now is none or was == now)
+    tx.guard_rule("an open charge is never edited", charges_are_fixed)
+
+    is_paid_for = charges.all_changes(before.charges, ((caller, _), was, now) => {
+      charge = now else return true
+      was is not none or after.points_gained(before, caller, tx.now) == some(-charge.cost)
+    })
+
+    tx.guard_rule("a new charge is taken from its caller's allowance", is_paid_for)
+
+    released = max(-charges.total_change(before.charges, charge => charge.cost), 0)
+    no_free_points = allowances.all_changes(before.allowances, (caller, _, _) => {
+      gained = after.points_gained(before, caller, tx.now) else return true
+      gained <= released
+    })
+
+    tx.guard_rule("points only come from refills, and from charges that close", no_free_points)
   }
+}
+
+// What a change added to an allowance, apart from its refill. It's none if the allowance is new or
+// has gone.
+fn State.points_gained(self, before: State, caller: Str, now: Moment) -> Int? {
+  had = try before.allowances.get(caller)
+  has = try @allowances.get(caller)
+  has.at(now).available() - had.at(now).available()
 }

@@ -1,0 +1,71 @@
+// These tests break each rule in `State.rules` on purpose. The routes never do, so nothing else
+// would notice if a rule were weakened or removed.
+import ./allowance { Limits }
+
+const now = Moment.epoch()
+const limits = Limits { ceiling: 100, refill_per_hour: 0 }
+
+fn charge_of(cost: u8) -> Charge {
+  only = Branch { key: "a", fetch_cost: cost, record_cost: 0, page_size: 1, children: [] }
+  Charge { cost, plan: [only], expires_at: now }
+}
+
+fn set_balance(edit state: State, points: u8) {
+  var allowance = Allowance.full(limits, now)
+  allowance.spend(100 - points)
+  state.allowances.put("ann", allowance)
+}
+
+// Returns the rule that a gateway would break by this edit, or "". Before it, Ann has 70 points
+// and an open charge of 10.
+fn broken_by(make_edit: fn(edit State)) -> Text {
+  var before = State {}
+  set_balance(edit before, 70)
+  before.charges.put(("ann", "open"), charge_of(10))
+  var after = copy before, tx = saved_state.fake_tx("edge", now)
+  make_edit(edit after)
+  saved_state.run_rules(before, after, edit tx)
+  "{(tx.broken_rule else return "").text()}"
+}
+
+test "a gateway can't change prices or limits" {
+  expect broken_by(state => state.schemas.put("shop", Schema { fields: Map() }))
+    == "only an operator changes prices"
+  expect broken_by(state => state.allowances.put("bo", Allowance.full(limits, now)))
+    == "only an operator changes limits"
+  expect broken_by(state => state.allowances.remove("ann")) == "only an operator changes limits"
+}
+
+test "an open charge is never edited" {
+  expect broken_by(state => state.charges.put(("ann", "open"), charge_of(11)))
+    == "an open charge is never edited"
+}
+
+fn broken_by_charging(caller: Str, balance: u8) -> Text {
+  broken_by(state => {
+    state.charges.put((caller, "new"), charge_of(5))
+    set_balance(edit state, balance)
+  })
+}
+
+test "a new charge is taken from its caller's allowance" {
+  expect broken_by_charging("ann", 65) == ""
+  for (caller, balance) in [("ann", 70), ("ann", 64), ("bo", 65)] {
+    expect broken_by_charging(caller, u8(balance))
+      == "a new charge is taken from its caller's allowance"
+  }
+}
+
+fn broken_by_refunding(balance: u8) -> Text {
+  broken_by(state => {
+    state.charges.remove(("ann", "open"))
+    set_balance(edit state, balance)
+  })
+}
+
+test "a refund closes a charge, and is no larger than it" {
+  rule = "points only come from refills, and from charges that close"
+  expect broken_by_refunding(80) == ""
+  expect broken_by_refunding(81) == rule
+  expect broken_by(state => set_balance(edit state, 71)) == rule
+}
