@@ -1,0 +1,93 @@
+// Runs the built server on real sockets and files, with the largest bodies that it takes.
+import exec
+import json { Json }
+import settings
+import web
+
+data Priced is Json { cost: Int }
+data Receipt is Json { id: Text, cost: Int, available: Int }
+data Suggestion is Json { cost: Int, request: json.RawJson }
+data Refusal is Json { available: Int, suggestion: Suggestion }
+data Settlement is Json { actual_cost: Int, available: Int }
+
+const token = "a-token-for-this-script"
+const ceiling = 100_000_000
+
+// Starts the server, and waits until it says that it's ready.
+fn start() -> exec.Child {
+  program = settings.program("PROGRAM") else panic("PROGRAM isn't set")
+  tokens: List<exec.Variable> = [
+    exec.Variable { name: "OPERATOR_TOKENS", value: "olga:{token}" },
+    exec.Variable { name: "GATEWAY_TOKENS", value: "edge:another-{token}" },
+  ]
+  options = exec.Start {
+    output: :pipe,
+    error: :inherit,
+    env: tokens,
+    overrides: exec.any_environment(),
+  }
+
+  :started(server) = exec.start(program, options) else panic("the server didn't start")
+  if Exec.stream(server, :output)?.next() is none { panic("the server didn't start") }
+  server
+}
+
+fn call(api: web.Client, method: Str, path: Url, body: Str, status: Int) -> List<u8> {
+  sent = api.send(path, web.Request { method, body: :bytes("application/json", body) })
+  :response(response) = sent else panic("there was no response")
+  if response.status != status { panic("expected {status}, and got {response.status}") }
+  response.body
+}
+
+// Returns the members "f0", "f1" and so on, each with this value.
+fn members(count: Size, value: Str) -> Text {
+  List.filled_by(count, i => "\"f{i}\":{value}").join(",")
+}
+
+// Just under 1 MiB. Each of a Node's fields is a list of Nodes.
+fn largest_schema() -> Text {
+  list = `{"cost":1,"record_type":"Node","max_page_size":1000000}`
+  `{"fields":{`
+    + members(1, list)
+    + `},"types":{"Node":{"cost":1,"fields":{`
+    + members(16_000, list)
+    + "}}}}"
+}
+
+// Puts 2,300 leaves below 31 levels, which makes a query of just under 64 KiB.
+fn deep_and_wide(level: Str, leaf: Str) -> Text {
+  "\{" + "\"f0\":\{{level},\"fields\":\{".repeat(31) + members(2_300, leaf) + "}}".repeat(31) + "}"
+}
+
+fn main() {
+  url = settings.url("URL") else panic("URL isn't set")
+  api = web.Client { site: web.site(url), auth: web.bearer_from_secret(token, url) }
+  var server = start()
+  _ = call(api, "PUT", "/schemas/graph", largest_schema(), 201)
+  _ = call(api, "PUT", "/allowances/ann", "\{\"ceiling\":{ceiling},\"refill_per_hour\":0}", 201)
+
+  query: Text =
+    `{"schema":"graph","fields":` + deep_and_wide(`"page_size":1`, `{"page_size":99999}`) + "}"
+  if api.post_json<Priced>("/quotes", query).cost != 31 * 2 + 2_300 * 100_000 {
+    panic("the quote is wrong")
+  }
+
+  suggestion =
+    json.decode<Refusal>(call(api, "POST", "/allowances/ann/charges", query, 429)).suggestion
+  receipt = api.post_json<Receipt>("/allowances/ann/charges", suggestion.request.text())
+  if receipt.cost != suggestion.cost or receipt.available != 0 {
+    panic("the suggestion isn't the best")
+  }
+
+  // The charge is really on the disk.
+  _ = exec.stop(server, :kill, 0s)
+  server = start()
+  counts: Text = `{"counts":` + deep_and_wide(`"count":1`, `{"count":9}`) + "}"
+  settled = api.post_json<Settlement>("/allowances/ann/charges/{receipt.id}/settlement", counts)
+  actual_cost = 31 * 2 + 2_300 * 10
+  if settled != (Settlement { actual_cost, available: ceiling - actual_cost }) {
+    panic("the refund is wrong")
+  }
+
+  if exec.stop(server, :term, 10s) is not :exited(0) { panic("the server didn't stop cleanly") }
+}
