@@ -10,6 +10,7 @@ pub data Limits is Json { ceiling: Points, refill_per_hour: Points }
 pub const parts_per_point = 3_600_000
 
 pub type Allowance {
+  pub readonly id: Text,  // to tell it from one that the same caller had before
   pub readonly limits: Limits,
   pub readonly parts: Int,
   pub readonly as_of: Moment,
@@ -19,10 +20,10 @@ pub type Allowance {
 
 pub Allowance is store.Row
 
-pub fn Allowance.full(limits: Limits, now: Moment) -> Allowance {
+pub fn Allowance.full(id: Str, limits: Limits, now: Moment) -> Allowance {
   claim result.available() == limits.ceiling
 
-  Allowance { limits, parts: limits.ceiling * parts_per_point, as_of: now }
+  Allowance { id, limits, parts: limits.ceiling * parts_per_point, as_of: now }
 }
 
 // The whole points that can be spent.
@@ -44,7 +45,7 @@ pub fn Allowance.at(self, now: Moment) -> Allowance {
   elapsed_ms = max(now.ms() - @as_of.ms(), 0)
   earned = i128(elapsed_ms) * i128(@limits.refill_per_hour)
   room = @limits.ceiling * parts_per_point - @parts
-  Allowance { limits: @limits, parts: @parts + Int(min(earned, i128(room))), as_of: now }
+  Allowance { ..self, parts: @parts + Int(min(earned, i128(room))), as_of: now }
 }
 
 // The time until `now` refills at the old rate. A higher ceiling adds room, but no points.
@@ -52,7 +53,12 @@ pub fn Allowance.with_limits(self, limits: Limits, now: Moment) -> Allowance {
   claim result.limits == limits
   claim result.available() == min(@at(now).available(), limits.ceiling)
 
-  Allowance { limits, parts: min(@at(now).parts, limits.ceiling * parts_per_point), as_of: now }
+  Allowance {
+    id: @id,
+    limits,
+    parts: min(@at(now).parts, limits.ceiling * parts_per_point),
+    as_of: now,
+  }
 }
 
 pub fn Allowance.spend(edit self, points: Points) {

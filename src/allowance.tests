@@ -1,7 +1,7 @@
 const start = Moment.from_seconds(1_800_000_000)
 
 fn empty(ceiling: Points, refill_per_hour: Points) -> Allowance {
-  Allowance { limits: Limits { ceiling, refill_per_hour }, parts: 0, as_of: start }
+  Allowance { id: "1", limits: Limits { ceiling, refill_per_hour }, parts: 0, as_of: start }
 }
 
 test "an allowance refills steadily, up to its ceiling" {

@@ -70,7 +70,13 @@ pub fn charge(
   allowance.spend(price)
   state.allowances.put(caller, allowance)
   expires_at = now + time_to_settle
-  state.charges.insert((caller, id), Charge { cost: price, plan, expires_at })
+  state.charges.insert((caller, id), Charge {
+    allowance_id: allowance.id,
+    cost: price,
+    plan,
+    expires_at,
+  })
+
   :charged(Receipt { id, cost: price, available: allowance.available(), expires_at })
 }
 
@@ -103,8 +109,9 @@ pub fn settle(
   spec held = held_by(old state, caller, now)
   spec open = (old state).charges.row((caller, id))
   claim succeeds
-    == (held is not none
+    == (held is some(before)
       and open is some(paid)
+      and paid.allowance_id == before.id
       and now < paid.expires_at
       and respects_pages(paid.plan, 1, counts))
   claim if succeeds and held is some(before) and open is some(paid) {
@@ -120,7 +127,7 @@ pub fn settle(
 
   var allowance = state.allowance_of(caller).at(now)
   closing = state.charges.get((caller, id)) else fail no_open_charge()
-  if now >= closing.expires_at { fail no_open_charge() }
+  if closing.allowance_id != allowance.id or now >= closing.expires_at { fail no_open_charge() }
   actual_cost = usage.used(closing.plan, counts)
 
   had = allowance.available()

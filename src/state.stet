@@ -13,7 +13,7 @@ import ./schema { Schema }
 pub type CallerId = Text where 1 <= it.size <= 256
 
 // A charge that hasn't been settled. It keeps its plan, so a later change of prices can't alter it.
-pub data Charge { cost: Points, plan: List<Branch>, expires_at: Moment }
+pub data Charge { allowance_id: Text, cost: Points, plan: List<Branch>, expires_at: Moment }
   where cost == total_price(plan)
 
 pub data ChargeIndexes { expiry: store.Due }

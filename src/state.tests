@@ -7,11 +7,11 @@ const limits = Limits { ceiling: 100, refill_per_hour: 0 }
 
 fn charge_of(cost: u8) -> Charge {
   only = Branch { key: "a", fetch_cost: cost, record_cost: 0, page_size: 1, children: [] }
-  Charge { cost, plan: [only], expires_at: now }
+  Charge { allowance_id: "1", cost, plan: [only], expires_at: now }
 }
 
 fn set_balance(edit state: State, points: u8) {
-  var allowance = Allowance.full(limits, now)
+  var allowance = Allowance.full("1", limits, now)
   allowance.spend(100 - points)
   state.allowances.put("ann", allowance)
 }
@@ -31,7 +31,7 @@ fn broken_by(make_edit: fn(edit State)) -> Text {
 test "a gateway can't change prices or limits" {
   expect broken_by(state => state.schemas.put("shop", Schema { fields: Map() }))
     == "only an operator changes prices"
-  expect broken_by(state => state.allowances.put("bo", Allowance.full(limits, now)))
+  expect broken_by(state => state.allowances.put("bo", Allowance.full("1", limits, now)))
     == "only an operator changes limits"
   expect broken_by(state => state.allowances.remove("ann")) == "only an operator changes limits"
 }

@@ -45,19 +45,18 @@ fn show(_: Gateway, request: Request, caller: CallerId) -> Balance {
 fn save(operator: Operator, request: Request, caller: CallerId, limits: Limits) -> Response {
   database.write(request, operator, (state, tx) => {
     existing = state.allowances.get(caller)
-    allowance = existing?.with_limits(limits, tx.now) else Allowance.full(limits, tx.now)
+    allowance =
+      existing?.with_limits(limits, tx.now) else Allowance.full(tx.new_id(), limits, tx.now)
     state.allowances.put(caller, allowance)
     http.json_of(if existing is none { 201 } else { 200 }, balance(caller, allowance, tx.now))
   })
 }
 
+// Its open charges are left to expire, since there may be too many to remove in one change.
 fn remove(operator: Operator, request: Request, caller: CallerId) -> Response {
   database.write(request, operator, (state, _) => {
     _ = state.allowance_of(caller)
     state.allowances.remove(caller)
-
-    // Otherwise these could be refunded to a new allowance of the same name, which never paid them.
-    _ = state.charges.remove_range(:under(caller))
     http.empty(204)
   })
 }
