@@ -31,6 +31,13 @@ spec fn held_by(state: State, caller: Str, now: Moment) -> Allowance? {
   allowance.at(now)
 }
 
+// Whether the stored allowance is `held`, with just its balance changed to `parts`.
+spec fn is_left_with(state: State, caller: Str, held: Allowance, parts: Int) -> Bool {
+  state.allowances.row(caller) is some(stored)
+    and stored.parts == parts
+    and (stored.id, stored.limits, stored.as_of) == (held.id, held.limits, held.as_of)
+}
+
 // Fails if the caller has no allowance. `id` has to be new.
 pub fn charge(
   edit state: State,
@@ -49,7 +56,7 @@ pub fn charge(
   claim if succeeds and held is some(before) and result is :charged(receipt) {
     receipt.cost == quote
       and state.charges.row((caller, id))?.plan == some(plan)
-      and state.allowances.row(caller)?.parts == some(before.parts - quote * parts_per_point)
+      and is_left_with(state, caller, before, before.parts - quote * parts_per_point)
   }
 
   claim if succeeds and held is some(before) and result is :refused(refused) {
@@ -118,8 +125,8 @@ pub fn settle(
     unused = worst_total(paid.plan) - actual_total(paid.plan, 1, counts)
     full = before.limits.ceiling * parts_per_point
     0 <= unused <= paid.cost
-      and state.allowances.row(caller)?.parts
-        == some(min(before.parts + unused * parts_per_point, full))
+      and is_left_with(state, caller, before, min(before.parts + unused * parts_per_point, full))
+      and result.actual_cost == actual_total(paid.plan, 1, counts)
   }
 
   claim if succeeds { state.charges.row((caller, id)) is none } else { identical(state, old state) }
