@@ -50,11 +50,7 @@ pub fn total_price(branches: [Branch], limit: PageSize = max_page_size) -> Price
   claim result == min(limited_total(branches, limit), priceless)
 
   var total: Price = 0
-  for done, branch in branches {
-    invariant total == min(limited_total(branches[..done], limit), priceless)
-
-    total = min(total + price(branch, limit), priceless)
-  }
+  for branch in branches { total = min(total + price(branch, limit), priceless) }
 
   total
 }

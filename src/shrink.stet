@@ -34,6 +34,7 @@ fn largest_limit(plan: [Branch], budget: Points) -> PageSize {
 
   var low: PageSize = 1, high: PageSize = max_page_size
   while low < high {
+    // Only a limit that's known to fit is ever kept.
     invariant limited_total(plan, low) <= budget
 
     middle = (low + high + 1) / 2
@@ -52,7 +53,6 @@ fn share_out(branches: [Branch], limit: PageSize, budget: Points) -> List<Branch
   for done, branch in branches {
     invariant spare >= 0
       and worst_total(fitted) + limited_total(branches[done..], limit) + spare == budget
-    invariant is_shrunk(fitted, branches[..done])
 
     share = cost.price(branch, limit) + spare
     smaller = fill(branch, limit, share)

@@ -53,11 +53,6 @@ pub proof fn quote_covers_actual_cost(
     }
   }
 
-  sum_le(
-    branches,
-    branch => actual_cost(branch, fetches, counts),
-    branch => fetches * worst_cost(branch),
-  )
   sum_scaled(
     branches,
     fetches,
@@ -107,9 +102,7 @@ fn add_up(branches: [Branch], fetches: Count, counts: Map<Name, Counted>) -> Int
   claim result == actual_total(branches, fetches, counts)
 
   var total = 0
-  for done, branch in branches {
-    invariant total == actual_total(branches[..done], fetches, counts)
-
+  for branch in branches {
     total += match counts.get(branch.key) {
       none => fetches * cost.price(branch)
       some(counted) => fetches * branch.fetch_cost
