@@ -16,3 +16,26 @@
 5. I get back exactly the part of a charge that I didn't use, up to my ceiling, and only once.
 6. A charge or a refund that was acknowledged survives a crash.
 7. Only an operator can change prices, ceilings and refill rates.
+
+## Other rules
+- Every gateway may charge every caller. A caller with no allowance gets 404.
+- A new allowance starts full. A lower ceiling cuts its balance at once, and a higher one adds room
+  but no points.
+- Allowances refill while the server is down. A clock that's set back neither adds nor takes points.
+- A charge is settled at the prices that it was quoted, even if its schema has changed or gone.
+- A charge that expires stands in full. Settling one that's expired or already settled gets 404, and
+  so does settling one whose allowance was removed, even if the caller has a new one.
+- Counts that are refused leave the charge open, so they can be corrected.
+- A suggestion cuts the largest pages first, to one limit for them all. What's left then goes to the
+  lists in the order they're written, outer before inner. It reserves nothing.
+- The costliest branch follows the costliest field at each level, and ends above the first that's
+  free. Each cost includes the fields below it. The first field wins a tie.
+- A cost over 1,000,000,000,000 is shown as null and is never affordable. Such costs count as tied.
+- `retry_after_seconds` is for the request as it was sent, and is also the Retry-After header. It's
+  null if the cost is over the ceiling or the allowance doesn't refill.
+- A field's or a type's cost is 0 to 1,000,000, and a page size is 1 to 1,000,000. A ceiling, an
+  hourly refill and a count are 0 to 1,000,000,000,000. All are whole numbers.
+- A name or a key is 1 to 64 ASCII letters, digits, underscores or hyphens, and an object can't repeat
+  one. A caller's name is 1 to 256 bytes, with no slash.
+- A request may be 32 levels deep and 64 KiB long. Any other body may be 1 MiB.
+- Nothing but memory limits the number of open charges. When it's nearly full, new ones get 507.

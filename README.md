@@ -1,3 +1,103 @@
 # Query Cost Allowance
 
-A rate limiter that prices nested data requests by their shape before they run.
+A rate limiter that prices nested data requests by their shape before they run. A gateway submits
+each request as a tree with page sizes. The service takes its worst-case cost from the caller's
+refilling allowance, and refunds the unused part when the actual counts arrive. A refusal names the
+costliest branch, and suggests page sizes that the caller can afford.
+
+## Running it
+
+    stet build
+    export OPERATOR_TOKENS=olga:[REDACTED]
+    export GATEWAY_TOKENS=edge:[REDACTED]
+    tmp/main
+
+Each of those settings lists `name:token` pairs, with commas between them. It listens on `HOST` and
+`PORT` (127.0.0.1:8080), and keeps its data in the folder `DATA` (data). Set `HOSTS` to its names if
+it's called by any.
+
+## An example
+
+```sh
+operator() { curl -s -H 'Authorization: Bearer [REDACTED]' "$@"; echo; }
+gateway() { curl -s -H 'Authorization: Bearer [REDACTED]' "$@"; echo; }
+
+operator -X PUT 127.0.0.1:8080/schemas/shop --json '{
+  "fields": {"customers": {"cost": 2, "record_type": "Customer", "max_page_size": 100}},
+  "types": {
+    "Customer": {"cost": 1, "fields": {
+      "name": {"cost": 0},
+      "orders": {"cost": 2, "record_type": "Order", "max_page_size": 100}}},
+    "Order": {"cost": 1}}}'
+operator -X PUT 127.0.0.1:8080/allowances/ann --json '{"ceiling": 1000, "refill_per_hour": 60}'
+
+gateway 127.0.0.1:8080/allowances/ann/charges --json '{"schema": "shop", "fields": {
+  "customers": {"page_size": 100, "fields": {"name": {}, "orders": {"page_size": 50}}}}}'
+```
+
+That's refused with 429:
+
+```json
+{"error": "over_allowance", "message": "the request costs more than the caller's allowance holds",
+ "cost": 5302, "available": 1000, "retry_after_seconds": null,
+ "costliest_branch": [{"path": "customers", "cost": 5302}, {"path": "customers.orders", "cost": 5200}],
+ "suggestion": {"cost": 992, "request": {"schema": "shop", "fields": {
+   "customers": {"page_size": 30, "fields": {"name": {}, "orders": {"page_size": 30}}}}}}}
+```
+
+Submit the suggestion, run it, and report that 12 customers came back, with 40 orders between them:
+
+```sh
+id=$(gateway 127.0.0.1:8080/allowances/ann/charges --json '{"schema": "shop", "fields": {
+  "customers": {"page_size": 30, "fields": {"name": {}, "orders": {"page_size": 30}}}}}' | cut -d'"' -f4)
+gateway 127.0.0.1:8080/allowances/ann/charges/$id/settlement --json '{"counts": {
+  "customers": {"count": 12, "fields": {"orders": {"count": 40}}}}}'
+# {"quoted_cost":992,"actual_cost":78,"refunded":914,"available":922}
+```
+
+## The API
+
+| Route | Who | What it does |
+|-|-|-|
+| `PUT`, `DELETE /schemas/:name` | operator | Saves or removes a schema |
+| `PUT`, `DELETE /allowances/:caller` | operator | Sets a caller's limits, or removes the allowance |
+| `GET /schemas`, `GET /allowances` | operator | Lists them. Takes `limit`, and `from`, which is the last page's `next` |
+| `GET /schemas/:name`, `GET /allowances/:caller` | either | Shows one |
+| `POST /quotes` | either | Gives a request's `cost` and `costliest_branch`, and charges nothing |
+| `POST /allowances/:caller/charges` | either | 201 with `id`, `cost`, `available` and `expires_at`, or 429 |
+| `POST /allowances/:caller/charges/:id/settlement` | either | Refunds the unused part, until the charge expires after ten minutes |
+| `GET /healthz` | anyone | 200 while it's serving |
+
+- **Costs.** A field's `cost` is paid each time that it's fetched, and a type's for each record. A
+  field with a `record_type` is one record, or a list if it has a `max_page_size`. So one fetch costs
+  at most `field cost + page size × (type cost + the fields selected from it)`.
+- **Requests.** Every list needs a `page_size`. To ask for a field twice, give it another key, as in
+  `"recent": {"field": "orders", "page_size": 5}`.
+- **Counts** use the request's keys, and each is a total over the whole result. A field that's left
+  out is taken to have come back full.
+- **Retries.** A write that repeats an `idempotency-key` header within ten minutes isn't done again.
+- **Errors** have an `error` code, a `message` and often the `field` at fault. Malformed input gets
+  400, and input that doesn't fit the schema or the request gets 422.
+
+NOTES.md has the limits and the finer rules.
+
+## What's proved, and what's tested
+
+Proved for every request, once it has been matched with its schema, and taking the store's tables on
+trust:
+- The quote is never below the actual cost of counts that respect the page sizes.
+- Suggested page sizes fit the allowance as it is when they're worked out, and none is larger than
+  was asked for. There's a suggestion whenever pages of one record would fit.
+- An allowance is never above its ceiling or below zero. It refills at exactly its rate, however
+  often it's used.
+- A request is charged if and only if its quote is affordable, and then exactly that. A refusal
+  changes no balance.
+- Settling an open charge refunds exactly the unused part, up to the ceiling, and closes the charge.
+
+Checked on every change, as the server runs: only an operator changes prices or limits, each new
+charge is taken from its caller's allowance, and no allowance gains more than its refill and the
+charges that were closed.
+
+Only tested: matching a request with its schema, writing suggested page sizes back into it, that no
+suggested page could be larger, the path and costs of the costliest branch, sign-in and the HTTP
+replies, requests that arrive together, and surviving crashes and disk faults.
