@@ -3,7 +3,7 @@ import error
 import server/saved_state { Tx }
 import server/store
 import ./access { operator_role }
-import ./allowance { Allowance }
+import ./allowance { Allowance, parts_per_point }
 import ./cost { Branch, Points, total_price }
 import ./problem
 import ./query { Query }
@@ -60,26 +60,45 @@ pub State is saved_state.Stored {
     tx.guard_rule("an open charge is never edited", charges_are_fixed)
 
     is_paid_for = charges.all_changes(before.charges, ((caller, _), was, now) => {
-      charge = now else return true
-      was is not none or after.points_gained(before, caller, tx.now) == some(-charge.cost)
+      (none, some(charge)) = (was, now) else return true
+      had = before.allowances.get(caller) else return false
+      has = allowances.get(caller) else return false
+      charge.allowance_id == has.id
+        and parts_gained(had, has, tx.now) == -charge.cost * parts_per_point
     })
 
     tx.guard_rule("a new charge is taken from its caller's allowance", is_paid_for)
 
-    released = max(-charges.total_change(before.charges, charge => charge.cost), 0)
-    no_free_points = allowances.all_changes(before.allowances, (caller, _, _) => {
-      gained = after.points_gained(before, caller, tx.now) else return true
-      gained <= released
+    no_free_points = allowances.all_changes(before.allowances, (caller, was, now) => {
+      (some(had), some(has)) = (was, now) else return true
+      released = -after.added_to_charges(before, had, tx.now)
+      parts_gained(had, has, tx.now) <= released * parts_per_point
+        and after.changed_charges_belong_to(before, caller, had)
     })
 
-    tx.guard_rule("points only come from refills, and from charges that close", no_free_points)
+    tx.guard_rule(
+      "points only come from refills, and from the caller's own charges",
+      no_free_points,
+    )
   }
 }
 
-// What a change added to an allowance, apart from its refill. It's none if the allowance is new or
-// has gone.
-fn State.points_gained(self, before: State, caller: Str, now: Moment) -> Int? {
-  had = try before.allowances.get(caller)
-  has = try @allowances.get(caller)
-  has.at(now).available() - had.at(now).available()
+// What a change added to an allowance, apart from its refill.
+fn parts_gained(had: Allowance, has: Allowance, now: Moment) -> Int {
+  has.at(now).parts - had.at(now).parts
+}
+
+// How much a change added to the charges that could still be refunded to this allowance.
+fn State.added_to_charges(self, before: State, allowance: Allowance, now: Moment) -> i128 {
+  @charges.total_change(before.charges, charge => {
+    if charge.allowance_id == allowance.id and now < charge.expires_at { charge.cost } else { 0 }
+  })
+}
+
+// A total can't see its rows' keys, so `added_to_charges` goes by the allowance's id. This makes
+// sure that it counted nobody else's charges, even if two allowances had the same id.
+fn State.changed_charges_belong_to(self, before: State, caller: Str, allowance: Allowance) -> Bool {
+  @charges.all_changes(before.charges, ((owner, _), was, now) => {
+    owner == caller or (was else now)?.allowance_id != some(allowance.id)
+  })
 }

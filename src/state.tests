@@ -7,7 +7,7 @@ const limits = Limits { ceiling: 100, refill_per_hour: 0 }
 
 fn charge_of(cost: u8) -> Charge {
   only = Branch { key: "a", fetch_cost: cost, record_cost: 0, page_size: 1, children: [] }
-  Charge { allowance_id: "1", cost, plan: [only], expires_at: now }
+  Charge { allowance_id: "1", cost, plan: [only], expires_at: now + 1m }
 }
 
 fn set_balance(edit state: State, points: u8) {
@@ -17,11 +17,15 @@ fn set_balance(edit state: State, points: u8) {
 }
 
 // Returns the rule that a gateway would break by this edit, or "". Before it, Ann has 70 points
-// and an open charge of 10.
+// and an open charge of 10. There are also four charges that can't be refunded to her.
 fn broken_by(make_edit: fn(edit State)) -> Text {
   var before = State {}
   set_balance(edit before, 70)
   before.charges.put(("ann", "open"), charge_of(10))
+  before.charges.put(("ann", "expired"), Charge { ..charge_of(10), expires_at: now })
+  before.charges.put(("ann", "of-removed"), Charge { ..charge_of(10), allowance_id: "0" })
+  before.charges.put(("cy", "open"), Charge { ..charge_of(10), allowance_id: "2" })
+  before.charges.put(("cy", "same-id"), charge_of(10))
   var after = copy before, tx = saved_state.fake_tx("edge", now)
   make_edit(edit after)
   saved_state.run_rules(before, after, edit tx)
@@ -56,16 +60,54 @@ test "a new charge is taken from its caller's allowance" {
   }
 }
 
-fn broken_by_refunding(balance: u8) -> Text {
+test "a new charge can't be refundable to another allowance" {
+  rule = broken_by(state => {
+    state.charges.put(("ann", "new"), Charge { ..charge_of(5), allowance_id: "2" })
+    set_balance(edit state, 65)
+  })
+
+  expect rule == "a new charge is taken from its caller's allowance"
+}
+
+const no_free_points = "points only come from refills, and from the caller's own charges"
+
+fn broken_by_refunding(balance: u8, caller: Str = "ann", id: Str = "open") -> Text {
   broken_by(state => {
-    state.charges.remove(("ann", "open"))
+    state.charges.remove((caller, id))
     set_balance(edit state, balance)
   })
 }
 
 test "a refund closes a charge, and is no larger than it" {
-  rule = "points only come from refills, and from charges that close"
   expect broken_by_refunding(80) == ""
-  expect broken_by_refunding(81) == rule
-  expect broken_by(state => set_balance(edit state, 71)) == rule
+  expect broken_by_refunding(81) == no_free_points
+  expect broken_by(state => set_balance(edit state, 71)) == no_free_points
+}
+
+test "another caller's charge doesn't excuse a gain" {
+  expect broken_by_refunding(71, "cy", each("open", "same-id")) == no_free_points
+}
+
+test "an expired charge, or a removed allowance's, doesn't excuse a gain" {
+  expect broken_by_refunding(71, "ann", each("expired", "of-removed")) == no_free_points
+}
+
+test "one payment doesn't cover two charges" {
+  rule = broken_by(state => {
+    for id in ["first", "second"] { state.charges.put(("ann", id), charge_of(5)) }
+    set_balance(edit state, 65)
+  })
+
+  expect rule == no_free_points
+}
+
+test "not even part of a point is free" {
+  rule = broken_by(state => {
+    _ = state.allowances.update("ann", ann => {
+      refilling = ann.with_limits(Limits { ..limits, refill_per_hour: 1 }, now - 1ms)
+      ann = refilling.with_limits(limits, now)
+    })
+  })
+
+  expect rule == no_free_points
 }
