@@ -1,4 +1,5 @@
-// The stored data, and the rules that every change to it has to pass.
+// The stored data, and the rules that every change to it has to pass. Each rule is proved for every
+// route and job, and is also checked as the server runs.
 import error
 import server/saved_state { Tx }
 import server/store
@@ -49,15 +50,18 @@ pub State is saved_state.Stored {
     is_operator = tx.role >= operator_role
 
     same_prices = schemas.all_changes(before.schemas, (_, was, now) => was == now)
-    tx.guard_rule("only an operator changes prices", is_operator or same_prices)
+    kept_prices = tx.keeps_rule("only an operator changes prices", is_operator or same_prices)
+    proved require kept_prices
 
     same_limits =
       allowances.all_changes(before.allowances, (_, was, now) => was?.limits == now?.limits)
-    tx.guard_rule("only an operator changes limits", is_operator or same_limits)
+    kept_limits = tx.keeps_rule("only an operator changes limits", is_operator or same_limits)
+    proved require kept_limits
 
     charges_are_fixed =
       charges.all_changes(before.charges, (_, was, now) => was is none or now is none or was == now)
-    tx.guard_rule("an open charge is never edited", charges_are_fixed)
+    kept_fixed = tx.keeps_rule("an open charge is never edited", charges_are_fixed)
+    proved require kept_fixed
 
     is_paid_for = charges.all_changes(before.charges, ((caller, _), was, now) => {
       (none, some(charge)) = (was, now) else return true
@@ -67,7 +71,8 @@ pub State is saved_state.Stored {
         and parts_gained(had, has, tx.now) == -charge.cost * parts_per_point
     })
 
-    tx.guard_rule("a new charge is taken from its caller's allowance", is_paid_for)
+    kept_paid = tx.keeps_rule("a new charge is taken from its caller's allowance", is_paid_for)
+    proved require kept_paid
 
     no_free_points = allowances.all_changes(before.allowances, (caller, was, now) => {
       (some(had), some(has)) = (was, now) else return true
@@ -76,10 +81,11 @@ pub State is saved_state.Stored {
         and after.changed_charges_belong_to(before, caller, had)
     })
 
-    tx.guard_rule(
+    kept_no_gain = tx.keeps_rule(
       "points only come from refills, and from the caller's own charges",
       no_free_points,
     )
+    proved require kept_no_gain
   }
 }
 
