@@ -86,6 +86,17 @@ pub State is saved_state.Stored {
       no_free_points,
     )
     proved require kept_no_gain
+
+    no_lost_points = allowances.all_changes(before.allowances, (_, was, now) => {
+      (some(had), some(has)) = (was, now) else return true
+      charged = max(after.added_to_charges(before, had, tx.now), 0)
+      has.id == had.id  // Another id would forfeit the refunds of its open charges.
+        and (has.at(tx.now).available() == has.limits.ceiling
+          or parts_gained(had, has, tx.now) >= -charged * parts_per_point)
+    })
+
+    kept_no_loss = tx.keeps_rule("points only go to charges, or to a lower ceiling", no_lost_points)
+    proved require kept_no_loss
   }
 }
 

@@ -111,3 +111,14 @@ test "not even part of a point is free" {
 
   expect rule == no_free_points
 }
+
+test "points aren't taken without a charge, and an allowance keeps its claim to refunds" {
+  rule = "points only go to charges, or to a lower ceiling"
+  expect broken_by(state => set_balance(edit state, 69)) == rule
+  expect broken_by_refunding(69) == rule
+  expect broken_by_refunding(70) == ""
+
+  var renamed = Allowance.full("3", limits, now)
+  renamed.spend(30)
+  expect broken_by(state => state.allowances.put("ann", renamed)) == rule
+}
