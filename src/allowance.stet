@@ -22,6 +22,7 @@ pub Allowance is store.Row
 
 pub fn Allowance.full(id: Str, limits: Limits, now: Moment) -> Allowance {
   claim result.available() == limits.ceiling
+  claim (result.id, result.limits, result.as_of) == (id, limits, now)
 
   Allowance { id, limits, parts: limits.ceiling * parts_per_point, as_of: now }
 }
@@ -36,7 +37,7 @@ pub fn Allowance.available(self) -> Points {
 
 // Returns the allowance as it is at `now`. If the clock has gone back, it gains and loses nothing.
 pub fn Allowance.at(self, now: Moment) -> Allowance {
-  claim result.limits == @limits and result.as_of == now
+  claim (result.id, result.limits, result.as_of) == (@id, @limits, now)
   claim result.parts == min(
     @parts + max(now.ms() - @as_of.ms(), 0) * @limits.refill_per_hour,
     @limits.ceiling * parts_per_point,
@@ -50,8 +51,9 @@ pub fn Allowance.at(self, now: Moment) -> Allowance {
 
 // The time until `now` refills at the old rate. A higher ceiling adds room, but no points.
 pub fn Allowance.with_limits(self, limits: Limits, now: Moment) -> Allowance {
-  claim result.limits == limits
+  claim (result.id, result.limits, result.as_of) == (@id, limits, now)
   claim result.available() == min(@at(now).available(), limits.ceiling)
+  claim result.parts == min(@at(now).parts, limits.ceiling * parts_per_point)
 
   Allowance {
     id: @id,
@@ -91,4 +93,29 @@ pub proof fn refill_is_steady(allowance: Allowance, first: Moment, second: Momen
   require allowance.as_of <= first <= second
 
   claim allowance.at(first).at(second) == allowance.at(second)
+}
+
+// A caller who waits as long as they were told isn't refused again, and hasn't waited for nothing.
+pub proof fn waiting_pays(allowance: Allowance, price: Price, later: Moment) {
+  require price > allowance.available()
+
+  spec waited_ms = later.ms() - allowance.as_of.ms()
+  spec is_affordable = price <= allowance.at(later).available()
+  claim match allowance.seconds_until(price) {
+    some(seconds) => if is_affordable {
+      waited_ms > (seconds - 1) * 1_000
+    } else {
+      waited_ms < seconds * 1_000
+    }
+    none => not is_affordable
+  }
+}
+
+// The other claims count in parts, so they would all hold if an hour had the wrong number of them.
+pub proof fn an_hour_refills_the_hourly_rate(allowance: Allowance, later: Moment) {
+  require later.ms() - allowance.as_of.ms() == 1h.ms()
+
+  spec limits = allowance.limits
+  claim allowance.at(later).available()
+    == min(allowance.available() + limits.refill_per_hour, limits.ceiling)
 }

@@ -2,7 +2,7 @@
 import error
 import json { Json }
 import ./allowance { Allowance, parts_per_point }
-import ./cost { Branch, Points, Price, worst_total }
+import ./cost { Branch, Points, Price, priceless, worst_total }
 import ./costliest { Share }
 import ./schema { Name }
 import ./shrink
@@ -38,6 +38,21 @@ spec fn is_left_with(state: State, caller: Str, held: Allowance, parts: Int) -> 
     and (stored.id, stored.limits, stored.as_of) == (held.id, held.limits, held.as_of)
 }
 
+// Whether every other caller's allowance, every other open charge and every schema is as it was.
+spec fn leaves_others_alone(before: State, after: State, caller: Str, id: Str) -> Bool {
+  after.allowances.differs_only_at(before.allowances, caller)
+    and after.charges.differs_only_at(before.charges, (caller, id))
+    and identical(after.schemas, before.schemas)
+}
+
+// Whether refilling pays for `quote` after this many seconds and no sooner, or never if it's none.
+spec fn is_shortest_wait(wait_seconds: Int?, held: Allowance, quote: Int) -> Bool {
+  seconds = wait_seconds else return quote > held.limits.ceiling or held.limits.refill_per_hour == 0
+  per_second = 1_000 * held.limits.refill_per_hour
+  missing = quote * parts_per_point - held.parts
+  quote <= held.limits.ceiling and (seconds - 1) * per_second < missing <= seconds * per_second
+}
+
 // Fails if the caller has no allowance. `id` has to be new.
 pub fn charge(
   edit state: State,
@@ -54,9 +69,24 @@ pub fn charge(
   }
 
   claim if succeeds and held is some(before) and result is :charged(receipt) {
-    receipt.cost == quote
-      and state.charges.row((caller, id))?.plan == some(plan)
+    (receipt.id, receipt.cost) == (id, quote)
+      and receipt.available == before.available() - quote
+      and receipt.expires_at == now + 10m
       and is_left_with(state, caller, before, before.parts - quote * parts_per_point)
+  }
+
+  // The charge is new, and is saved as the receipt describes it.
+  claim if succeeds and held is some(before) and result is :charged(receipt) {
+    (old state).charges.row((caller, id)) is none
+      and state.charges.row((caller, id)) is some(open)
+      and (open.allowance_id, open.cost, open.expires_at) == (before.id, quote, receipt.expires_at)
+      and open.plan == plan
+  }
+
+  claim if succeeds and held is some(before) and result is :refused(refused) {
+    refused.price == min(quote, priceless)
+      and refused.available == before.available()
+      and is_shortest_wait(refused.wait_seconds, before, quote)
   }
 
   claim if succeeds and held is some(before) and result is :refused(refused) {
@@ -68,7 +98,7 @@ pub fn charge(
   }
 
   claim if fails or result is :refused(_) { identical(state, old state) }
-  claim state.allowances.differs_only_at(old state.allowances, caller)
+  claim leaves_others_alone(old state, state, caller, id)
 
   var allowance = state.allowance_of(caller).at(now)
   price = cost.total_price(plan)
@@ -126,11 +156,14 @@ pub fn settle(
     full = before.limits.ceiling * parts_per_point
     0 <= unused <= paid.cost
       and is_left_with(state, caller, before, min(before.parts + unused * parts_per_point, full))
+      and result.quoted_cost == paid.cost
       and result.actual_cost == actual_total(paid.plan, 1, counts)
+      and result.refunded == min(unused, before.limits.ceiling - before.available())
+      and result.available == before.available() + result.refunded
   }
 
   claim if succeeds { state.charges.row((caller, id)) is none } else { identical(state, old state) }
-  claim state.allowances.differs_only_at(old state.allowances, caller)
+  claim leaves_others_alone(old state, state, caller, id)
 
   var allowance = state.allowance_of(caller).at(now)
   closing = state.charges.get((caller, id)) else fail no_open_charge()
