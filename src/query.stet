@@ -1,6 +1,8 @@
 // A data request as a gateway submits it, and how it's matched with its schema.
+part proofs/query
+
 import json { Json }
-import ./cost { Branch }
+import ./cost { Branch, worst_cost, worst_total }
 import ./problem
 import ./schema { Field, Name, PageSize, Schema }
 
@@ -16,8 +18,122 @@ pub data Selection is Json {
 
 const depth_limit = 32
 
+// Whether the schema has every field that's asked for, and allows its page size.
+pub spec fn Query.fits(self, schema: Schema) -> Bool {
+  @fields.size > 0 and all_fit(@fields, schema, schema.fields, 32)
+}
+
+spec fn all_fit(
+  selections: Map<Name, Selection>,
+  schema: Schema,
+  offered: Map<Name, Field>,
+  levels: Int,
+) -> Bool {
+  every entry in selections.entry_list() { entry.value.fits(entry.key, schema, offered, levels) }
+}
+
+// `levels` is how deep it may go, counting itself.
+spec fn Selection.fits(
+  self,
+  key: Name,
+  schema: Schema,
+  offered: Map<Name, Field>,
+  levels: Int,
+) -> Bool {
+  field = offered.get(@field else key) else return false
+  has_page_size = match field.max_page_size {
+    some(most) => @page_size is some(size) and size <= most
+    none => @page_size is none
+  }
+
+  if levels < 1 or not has_page_size { return false }
+  type_name = field.record_type else return @fields is none
+  record_type = schema.types.get(type_name) else return false
+  selections = @fields else return true
+  all_fit(selections, schema, record_type.fields, levels - 1)
+}
+
+// Whether `plan` has each of the query's fields and no others, with its page size and its costs.
+pub spec fn Query.has_plan(self, schema: Schema, plan: [Branch]) -> Bool {
+  are_branches_of(plan, @fields, schema, schema.fields)
+}
+
+spec fn are_branches_of(
+  branches: [Branch],
+  selections: Map<Name, Selection>,
+  schema: Schema,
+  offered: Map<Name, Field>,
+) -> Bool {
+  entries = selections.entry_list()
+  branches.size == entries.size and every i in 0..branches.size {
+    branches[i].key == entries[i].key
+      and is_branch_of(branches[i], entries[i].value, schema, offered)
+  }
+}
+
+spec fn is_branch_of(
+  branch: Branch,
+  selection: Selection,
+  schema: Schema,
+  offered: Map<Name, Field>,
+) -> Bool {
+  field = offered.get(selection.field else branch.key) else return false
+  if branch.fetch_cost != field.cost or branch.page_size != (selection.page_size else 1) {
+    return false
+  }
+
+  type_name = field.record_type
+    else return branch.record_cost == 0 and branch.children.is_empty() and selection.fields is none
+  record_type = schema.types.get(type_name) else return false
+  branch.record_cost == record_type.cost and match selection.fields {
+    some(selections) => are_branches_of(branch.children, selections, schema, record_type.fields)
+    none => branch.children.is_empty()
+  }
+}
+
+// What a query that fits costs if every page comes back full. This is README.md's formula.
+pub spec fn Query.full_cost(self, schema: Schema) -> Int {
+  full_total(@fields, schema, schema.fields, 32)
+}
+
+// `levels` is only there to show that the recursion ends.
+spec fn full_total(
+  selections: Map<Name, Selection>,
+  schema: Schema,
+  offered: Map<Name, Field>,
+  levels: Int,
+) -> Int {
+  decreases (max(levels, 0), 1)
+
+  selections.entry_list().sum(entry => entry.value.full_cost(entry.key, schema, offered, levels))
+}
+
+spec fn Selection.full_cost(
+  self,
+  key: Name,
+  schema: Schema,
+  offered: Map<Name, Field>,
+  levels: Int,
+) -> Int {
+  decreases (max(levels, 0), 0)
+
+  if levels < 1 { return 0 }
+  field = offered.get(@field else key) else return 0
+  type_name = field.record_type else return field.cost
+  record_type = schema.types.get(type_name) else return 0
+  selections = @fields else return field.cost + (@page_size else 1) * record_type.cost
+  below = full_total(selections, schema, record_type.fields, levels - 1)
+  field.cost + (@page_size else 1) * (record_type.cost + below)
+}
+
 // Returns a branch for each of the query's fields, in order. Fails if it doesn't fit the schema.
 pub fn Query.plan(self, schema: Schema) -> List<Branch> {
+  claim succeeds == @fits(schema)
+  claim if succeeds { @has_plan(schema, result) }
+  claim if succeeds { worst_total(result) == @full_cost(schema) } by {
+    plan_has_full_cost(self, schema, result)
+  }
+
   if @fields.is_empty() { fail problem.at("fields", "no_fields", "can't be empty") }
   @fields.map((key, selection) => selection.plan(key, schema, schema.fields, "", 1))
 }
@@ -31,6 +147,11 @@ fn Selection.plan(
   parent: Str,
   depth: Int,
 ) -> Branch {
+  claim succeeds == @fits(key, schema, offered, depth_limit + 1 - depth)
+  claim if succeeds {
+    result.key == key and is_branch_of(result, self, schema, offered)
+  }
+
   path = problem.path_to(parent, key)
   if depth > depth_limit {
     fail problem.at(path, "too_deep", "is over {depth_limit} levels deep")

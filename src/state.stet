@@ -5,7 +5,7 @@ import server/saved_state { Tx }
 import server/store
 import ./access { operator_role }
 import ./allowance { Allowance, parts_per_point }
-import ./cost { Branch, Points, total_price }
+import ./cost { Branch, Points, total_price, worst_total }
 import ./problem
 import ./query { Query }
 import ./schema { Schema }
@@ -35,6 +35,12 @@ pub State is store.Tables
 pub const database = saved_state.Database<State>.new()
 
 pub fn State.plan(self, query: Query) -> List<Branch> {
+  spec saved = @schemas.row(query.schema)
+  claim succeeds == (saved is some(schema) and query.fits(schema))
+  claim if succeeds and saved is some(schema) {
+    query.has_plan(schema, result) and worst_total(result) == query.full_cost(schema)
+  }
+
   branches = @schemas.read(query.schema, schema => query.plan(schema))
   branches else fail problem.at("schema", "unknown_schema", "hasn't been saved")
 }
