@@ -1,5 +1,7 @@
 import error
-import ./samples { circular_query, orders_query, shop_plan, shop_query }
+import sim
+import ./samples { Api, circular_query, orders_query, shop_plan, shop_query }
+import ./usage { Counted }
 
 fn price_of(query: Str) -> Int { cost.total_price(shop_plan(query)) }
 
@@ -48,4 +50,48 @@ test "a query that doesn't fit the schema is refused, with the place" {
 test "a query may be 32 levels deep" {
   expect problem_with(circular_query(15).replace(`"fields":{}`, `"fields":{"name":{}}`)) == "none"
   expect problem_with(circular_query(16)).starts_with("too_deep")
+}
+
+// Plays a gateway that knows nothing of plans. It runs the selections against the schema, pays for
+// one fetch and one record at a time, and counts the records. Returns what it paid.
+fn run(
+  selections: Map<Name, Selection>,
+  schema: Schema,
+  offered: Map<Name, Field>,
+  fills_pages: Bool,
+  edit counts: Map<Name, Counted>,
+) -> Int {
+  var paid = 0
+  for key, selection in selections {
+    field = offered[selection.field else key]
+    paid += field.cost
+    record_type = schema.types[field.record_type else continue]
+    edit counted = counts.get_or_insert(key, Counted { count: 0 })
+    most = selection.page_size else 1
+    records = if fills_pages { most } else { Sim.below(most + 1) }
+    for _ in 0..records {
+      counted.count += 1
+      paid += record_type.cost
+      if selection.fields is some(children) {
+        paid += run(children, schema, record_type.fields, fills_pages, edit counted.fields)
+      }
+    }
+  }
+
+  paid
+}
+
+test "on any schema, running a request never costs more than its quote, and just that if it's full" (
+  api: Api,
+  fills_pages: Bool,
+) {
+  (schema, query) = (api.schema(), api.query())
+  schema.check()
+  var counts = Map<Name, Counted>()
+  paid = run(query.fields, schema, schema.fields, fills_pages, edit counts)
+
+  plan = query.plan(schema)
+  quote = cost.total_price(plan)
+  expect if fills_pages { paid == quote } else { paid <= quote }
+  expect usage.used(plan, counts) == paid
 }

@@ -1,8 +1,8 @@
-// A small shop, which the tests share.
+// A small shop, and generated schemas and requests, which the tests share.
 import json
 import ./cost { Branch }
-import ./query { Query }
-import ./schema { Schema }
+import ./query { Query, Selection }
+import ./schema { Field, Name, RecordType, Schema }
 
 pub const shop_json = """
   \{"fields": \{
@@ -74,4 +74,79 @@ fn attach(edit siblings: List<Branch>, take branch: Branch, depth: Int) {
   if depth == 0 or siblings.is_empty() { return siblings.push(branch) }
   last = siblings.size - 1
   attach(edit siblings[last].children, branch, depth - 1)
+}
+
+// Types, fields and keys all have these three names, so a lookup in the wrong place finds
+// something.
+pub type Word = a | b | c
+
+pub type Kind = plain | record(Word) | list(Word)
+pub data FieldDraft { cost: Small, kind: Kind }
+pub data TypeDraft { cost: Small, fields: [FieldDraft; 3] }
+pub data Pick { depth: Depth, key: Word, field: Word?, extra_records: Small }
+
+// Any schema of three types, which may refer to each other, and a request that fits it.
+pub data Api { fields: [FieldDraft; 3], types: [TypeDraft; 3], first: Pick, more: List<Pick> }
+
+pub fn Api.schema(self) -> Schema {
+  types = Map.of(Word.all, word => {
+    draft = @types[Int(word)]
+    (name_of(word), RecordType { cost: draft.cost, fields: fields_of(draft.fields) })
+  })
+
+  Schema { fields: fields_of(@fields), types }
+}
+
+fn name_of(word: Word) -> Name { word.name }
+
+fn fields_of(drafts: [FieldDraft; 3]) -> Map<Name, Field> {
+  Map.of(Word.all, word => {
+    FieldDraft { cost, kind } = drafts[Int(word)]
+    field = match kind {
+      :plain => Field { cost }
+      :record(of) => Field { cost, record_type: name_of(of) }
+      :list(of) => Field { cost, record_type: name_of(of), max_page_size: 6 }
+    }
+
+    (name_of(word), field)
+  })
+}
+
+pub fn Api.query(self) -> Query {
+  var fields = Map<Name, Selection>()
+  @select(edit fields, @fields, @first, 0)
+  for pick in @more { @select(edit fields, @fields, pick, pick.depth) }
+
+  Query { schema: "api", fields }
+}
+
+// Adds the pick below the latest record at each level, as far down as `depth` or as there are any.
+fn Api.select(
+  self,
+  edit siblings: Map<Name, Selection>,
+  offered: [FieldDraft; 3],
+  pick: Pick,
+  depth: Int,
+) {
+  if depth > 0 {
+    for at in reverse 0..siblings.size {
+      word = Word.from_name(siblings.value_at(at).field else siblings.key_at(at))
+        else panic("it's a Word")
+      of = match offered[Int(word)].kind {
+        :plain => continue
+        :record(of) | :list(of) => of
+      }
+
+      var children = siblings.value_at(at).fields else Map()
+      @select(edit children, @types[Int(of)].fields, pick, depth - 1)
+      siblings.value_at(at).fields = children
+      return
+    }
+  }
+
+  is_list = offered[Int(pick.field else pick.key)].kind is :list(_)
+  _ = siblings.get_or_insert(name_of(pick.key), Selection {
+    field: pick.field.map(word => name_of(word)),
+    page_size: if is_list { 1 + pick.extra_records } else { none },
+  })
 }
