@@ -1,10 +1,11 @@
 // A data request as a gateway submits it, and how it's matched with its schema.
-part proofs/query
+part resize, proofs/query, proofs/resize
 
 import json { Json }
 import ./cost { Branch, worst_cost, worst_total }
 import ./problem
 import ./schema { Field, Name, PageSize, Schema }
+import ./shrink { is_shrunk }
 
 pub data Query is Json { schema: Name, fields: Map<Name, Selection> }
 
@@ -189,20 +190,5 @@ fn Selection.page_size_for(self, field: Field, path: Str) -> PageSize {
     (none, some(_)) =>
       fail problem.at(path, "page_size_needed", "is a list, so it needs a page_size")
     (some(_), none) => fail problem.at(path, "not_a_list", "isn't a list, so it takes no page_size")
-  }
-}
-
-// Returns the query with the page sizes of `plan`, which is its own plan or a shrunk copy of that.
-pub fn Query.with_page_sizes(self, plan: [Branch]) -> Query {
-  var resized = copy self
-  set_page_sizes(edit resized.fields, plan)
-  resized
-}
-
-fn set_page_sizes(edit selections: Map<Name, Selection>, branches: [Branch]) {
-  for branch in branches {
-    edit selection = selections.get(branch.key) else panic("each branch comes from a selection")
-    if selection.page_size is not none { selection.page_size = branch.page_size }
-    if edit selection.fields is some(children) { set_page_sizes(edit children, branch.children) }
   }
 }

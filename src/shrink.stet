@@ -8,7 +8,7 @@ pub spec fn is_shrunk(smaller: [Branch], original: [Branch]) -> Bool {
     and every i in 0..original.size { is_shrunk_branch(smaller[i], original[i]) }
 }
 
-spec fn is_shrunk_branch(smaller: Branch, original: Branch) -> Bool {
+pub spec fn is_shrunk_branch(smaller: Branch, original: Branch) -> Bool {
   smaller.key == original.key
     and smaller.fetch_cost == original.fetch_cost
     and smaller.record_cost == original.record_cost
