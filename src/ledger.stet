@@ -4,7 +4,8 @@ import json { Json }
 import ./allowance { Allowance, parts_per_point }
 import ./cost { Branch, Points, Price, priceless, worst_total }
 import ./costliest { Share }
-import ./schema { Name }
+import ./query { Query, resized_query_has_plan }
+import ./schema { Name, max_page_size }
 import ./shrink
 import ./state { Charge, State }
 import ./usage { Counted, actual_total, respects_pages }
@@ -14,13 +15,15 @@ pub const time_to_settle = 10m
 
 pub data Receipt is Json { id: Text, cost: Points, available: Points, expires_at: Moment }
 
+pub data Suggestion is Json { cost: Points, request: Query }
+
 // `wait_seconds` is how long until the same request is affordable, or none if it never will be.
 pub data Refusal {
   price: Price,
   available: Points,
   wait_seconds: Int?,
   costliest_branch: List<Share>,
-  suggestion: List<Branch>?,
+  suggestion: Suggestion?,
 }
 
 pub type Decision = charged(Receipt) | refused(Refusal)
@@ -53,17 +56,27 @@ spec fn is_shortest_wait(wait_seconds: Int?, held: Allowance, quote: Int) -> Boo
   quote <= held.limits.ceiling and (seconds - 1) * per_second < missing <= seconds * per_second
 }
 
-// Fails if the caller has no allowance. `id` has to be new.
-pub fn charge(
-  edit state: State,
-  caller: Str,
-  id: Str,
-  plan: List<Branch>,
-  now: Moment,
-) -> Decision {
-  spec quote = worst_total(plan)
+// Whether this is a smaller request that `budget` pays for, or none if even pages of one cost more.
+spec fn is_affordable_version(
+  suggestion: Suggestion?,
+  state: State,
+  query: Query,
+  budget: Int,
+) -> Bool {
+  offer = suggestion else return state.limited_quote(query, 1) is some(least) and least > budget
+  offer.request.is_smaller(query)
+    and state.quote(offer.request) is some(quote)
+    and quote == offer.cost
+    and quote <= budget
+}
+
+// Fails if the query doesn't fit a saved schema, or the caller has no allowance. `id` has to be
+// new.
+pub fn charge(edit state: State, caller: Str, id: Str, query: Query, now: Moment) -> Decision {
+  spec quoted = (old state).quote(query)
+  spec quote = quoted else 0
   spec held = held_by(old state, caller, now)
-  claim fails == (held is none)
+  claim fails == (quoted is none or held is none)
   claim if succeeds and held is some(before) {
     (result is :charged(_)) == (quote <= before.available())
   }
@@ -80,29 +93,31 @@ pub fn charge(
     (old state).charges.row((caller, id)) is none
       and state.charges.row((caller, id)) is some(open)
       and (open.allowance_id, open.cost, open.expires_at) == (before.id, quote, receipt.expires_at)
-      and open.plan == plan
+      and (old state).is_plan_of(query, open.plan)
   }
 
   claim if succeeds and held is some(before) and result is :refused(refused) {
     refused.price == min(quote, priceless)
       and refused.available == before.available()
       and is_shortest_wait(refused.wait_seconds, before, quote)
-  }
-
-  claim if succeeds and held is some(before) and result is :refused(refused) {
-    match refused.suggestion {
-      some(smaller) =>
-        worst_total(smaller) <= before.available() and shrink.is_shrunk(smaller, plan)
-      none => cost.limited_total(plan, 1) > before.available()
-    }
+      and is_affordable_version(refused.suggestion, old state, query, before.available())
   }
 
   claim if fails or result is :refused(_) { identical(state, old state) }
   claim leaves_others_alone(old state, state, caller, id)
 
+  plan = state.plan(query)
   var allowance = state.allowance_of(caller).at(now)
   price = cost.total_price(plan)
-  if price > allowance.available() { return :refused(refusal(allowance, plan, price)) }
+  if price > allowance.available() {
+    return :refused(Refusal {
+      price,
+      available: allowance.available(),
+      wait_seconds: allowance.seconds_until(price),
+      costliest_branch: costliest.branch(plan),
+      suggestion: suggest(query, plan, allowance.available(), proof_only(state)),
+    })
+  }
 
   allowance.spend(price)
   state.allowances.put(caller, allowance)
@@ -117,14 +132,21 @@ pub fn charge(
   :charged(Receipt { id, cost: price, available: allowance.available(), expires_at })
 }
 
-fn refusal(allowance: Allowance, plan: [Branch], price: Price) -> Refusal {
-  Refusal {
-    price,
-    available: allowance.available(),
-    wait_seconds: allowance.seconds_until(price),
-    costliest_branch: costliest.branch(plan),
-    suggestion: shrink.to_fit(plan, allowance.available()),
+fn suggest(query: Query, plan: [Branch], budget: Points, state: ProofOnly<State>) -> Suggestion? {
+  proved require state.is_plan_of(query, plan)
+  claim is_affordable_version(result, state, query, budget)
+
+  proof state.plan_has_quote(query, plan, 1)
+  smaller = try shrink.to_fit(plan, budget)
+  request = query.with_page_sizes(smaller)
+  prove request.is_smaller(query) and state.is_plan_of(request, smaller) by {
+    if state.schemas.row(query.schema) is some(schema) {
+      resized_query_has_plan(request, query, schema, smaller, plan)
+    }
   }
+
+  proof state.plan_has_quote(request, smaller, max_page_size)
+  Suggestion { cost: cost.total_price(smaller), request }
 }
 
 // `refunded` is the difference between the two costs, or as much of it as fits under the ceiling.

@@ -7,7 +7,7 @@ import server/verbs { Verbs }
 import ../access { Gateway }
 import ../cost { Points }
 import ../costliest { Share }
-import ../ledger { Refusal }
+import ../ledger { Refusal, Suggestion }
 import ../query { Query }
 import ../schema { Name }
 import ../state { CallerId, State, database }
@@ -53,10 +53,9 @@ fn quote(_: Gateway, request: Request, query: Query) -> Quote {
 fn charge(gateway: Gateway, request: Request, caller: CallerId, query: Query) -> Response {
   follow_clock_back(gateway, caller)
   database.write(request, gateway, (state, tx) => {
-    plan = state.plan(query)
-    match ledger.charge(edit state, caller, tx.new_id(), plan, tx.now) {
+    match ledger.charge(edit state, caller, tx.new_id(), query, tx.now) {
       :charged(receipt) => http.json_of(201, receipt)
-      :refused(refusal) => refuse(query, refusal)
+      :refused(refusal) => refuse(refusal)
     }
   })
 }
@@ -71,8 +70,6 @@ fn follow_clock_back(gateway: Gateway, caller: Str) {
   })
 }
 
-data Suggestion is Json { cost: Points, request: Query }
-
 data Refused {
   error: Text = "over_allowance",
   message: Text = "the request costs more than the caller's allowance holds",
@@ -85,16 +82,13 @@ data Refused {
 
 Refused is Json { writes_null = true }
 
-fn refuse(query: Query, refusal: Refusal) -> Response {
+fn refuse(refusal: Refusal) -> Response {
   body = Refused {
     cost: Points.of(refusal.price),
     available: refusal.available,
     retry_after_seconds: refusal.wait_seconds,
     costliest_branch: field_costs(refusal.costliest_branch),
-    suggestion: refusal.suggestion.map(smaller => Suggestion {
-      cost: cost.total_price(smaller),
-      request: query.with_page_sizes(smaller),
-    }),
+    suggestion: refusal.suggestion,
   }
 
   text = json.encode_deep(body) catch _ { panic("a query's depth is limited") }
