@@ -5,12 +5,45 @@ import ./problem
 // A field, and how much of the request's cost is for it and all that's below it.
 pub data Share { path: Text, price: Price }
 
+// Whether `shares` follows the costliest of `siblings` down, and stops only where all are free.
+// Each of them is fetched up to `fetches` times.
+pub spec fn is_branch(shares: [Share], siblings: [Branch], parent: Str, fetches: Int) -> Bool {
+  top = shares.first() else return every sibling in siblings { fetches * worst_cost(sibling) == 0 }
+  any at, costliest in siblings {
+    is_costliest(siblings, at)
+      and top.path == problem.path_to(parent, costliest.key)
+      and 0 < top.price
+      and top.price == min(fetches * worst_cost(costliest), priceless)
+      and is_branch(
+        shares[1..],
+        costliest.children,
+        top.path,
+        min(fetches * costliest.page_size, priceless),
+      )
+  }
+}
+
+// The first of them wins a tie, and costs that are too large to count are tied.
+spec fn is_costliest(siblings: [Branch], at: Int) -> Bool {
+  chosen = siblings.get(at) else return false
+  most = min(worst_cost(chosen), priceless)
+  every i, other in siblings {
+    if i < at { worst_cost(other) < most } else { min(worst_cost(other), priceless) <= most }
+  }
+}
+
 // Starts at the top of the request, and follows the costliest field at each level, for as long as
 // that costs anything.
-pub fn branch(plan: [Branch]) -> List<Share> { follow(plan, "", 1) }
+pub fn branch(plan: [Branch]) -> List<Share> {
+  claim is_branch(result, plan, "", 1)
+
+  follow(plan, "", 1)
+}
 
 // Each of `siblings` is fetched up to `fetches` times in the whole request.
 fn follow(siblings: [Branch], parent: Str, fetches: Price) -> List<Share> {
+  claim is_branch(result, siblings, parent, fetches)
+
   costliest = siblings[find_costliest(siblings) else return []]
   price = times(fetches, cost.price(costliest))
   if price == 0 { return [] }
@@ -20,14 +53,9 @@ fn follow(siblings: [Branch], parent: Str, fetches: Price) -> List<Share> {
   [Share { path, price }] + below
 }
 
-// The first of them wins a tie.
 fn find_costliest(siblings: [Branch]) -> Int? {
   claim (result is none) == siblings.is_empty()
-  claim if result is some(at) {
-    every other in siblings {
-      min(worst_cost(other), priceless) <= worst_cost(siblings[at])
-    }
-  }
+  claim if result is some(at) { is_costliest(siblings, at) }
 
   siblings.map(sibling => cost.price(sibling)).find_max_by(price => price)
 }

@@ -103,6 +103,13 @@ pub fn charge(edit state: State, caller: Str, id: Str, query: Query, now: Moment
       and is_affordable_version(refused.suggestion, old state, query, before.available())
   }
 
+  claim if succeeds and result is :refused(refused) {
+    any plan: List<Branch> {
+      (old state).is_plan_of(query, plan)
+        and costliest.is_branch(refused.costliest_branch, plan, "", 1)
+    }
+  }
+
   claim if fails or result is :refused(_) { identical(state, old state) }
   claim leaves_others_alone(old state, state, caller, id)
 
