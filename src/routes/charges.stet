@@ -5,9 +5,9 @@ import server/jobs
 import server/saved_state { Tx }
 import server/verbs { Verbs }
 import ../access { Gateway }
-import ../cost { Points }
+import ../cost { Branch, Points }
 import ../costliest { Share }
-import ../ledger { Refusal, Suggestion }
+import ../ledger { Decision, Refusal, Suggestion }
 import ../query { Query }
 import ../schema { Name }
 import ../state { CallerId, State, database }
@@ -34,6 +34,16 @@ fn forget(edit state: State, edit _tx: Tx, key: (Text, Text)) { state.charges.re
 data FieldCost { path: Text, cost: Points? }
 FieldCost is Json { writes_null = true }
 
+spec fn shows_cost(shown: Points?, cost: Int) -> Bool {
+  if shown is some(points) { points == cost } else { cost > 1_000_000_000_000 }
+}
+
+spec fn shows_branch(shown: [FieldCost], shares: [Share]) -> Bool {
+  shown.size == shares.size and every i, share in shares {
+    shown[i].path == share.path and shows_cost(shown[i].cost, share.price)
+  }
+}
+
 fn field_costs(shares: [Share]) -> List<FieldCost> {
   shares.map(share => FieldCost { path: share.path, cost: Points.of(share.price) })
 }
@@ -42,7 +52,23 @@ data Quote { cost: Points?, costliest_branch: List<FieldCost> }
 Quote is Json { writes_null = true }
 
 fn quote(_: Gateway, request: Request, query: Query) -> Quote {
-  plan = database.read(request, state => state.plan(query))
+  database.read(request, state => quote_for(state, query))
+}
+
+fn quote_for(state: State, query: Query) -> Quote {
+  claim succeeds == (state.quote(query) is not none)
+  claim if succeeds {
+    state.quote(query) is some(quoted) and shows_cost(result.cost, quoted)
+  }
+
+  claim if succeeds {
+    any plan: List<Branch> {
+      state.is_plan_of(query, plan)
+        and shows_branch(result.costliest_branch, costliest.branch(plan))
+    }
+  }
+
+  plan = state.plan(query)
   Quote {
     cost: Points.of(cost.total_price(plan)),
     costliest_branch: field_costs(costliest.branch(plan)),
@@ -53,11 +79,21 @@ fn quote(_: Gateway, request: Request, query: Query) -> Quote {
 fn charge(gateway: Gateway, request: Request, caller: CallerId, query: Query) -> Response {
   follow_clock_back(gateway, caller)
   database.write(request, gateway, (state, tx) => {
-    match ledger.charge(edit state, caller, tx.new_id(), query, tx.now) {
-      :charged(receipt) => http.json_of(201, receipt)
-      :refused(refusal) => refuse(refusal)
-    }
+    reply_to(ledger.charge(edit state, caller, tx.new_id(), query, tx.now))
   })
+}
+
+fn reply_to(decision: Decision) -> Response {
+  claim result.bytes() is some(text) and match decision {
+    :charged(receipt) => result.status == 201 and json.spells(text, receipt)
+    :refused(refusal) => result.status == 429
+      and any body: Refused { json.spells(text, body) and body.tells(refusal) }
+  }
+
+  match decision {
+    :charged(receipt) => http.json_of(201, receipt)
+    :refused(refusal) => refuse(refusal)
+  }
 }
 
 // An allowance refills from when it was last saved, and a refusal saves nothing. So without this,
@@ -81,6 +117,14 @@ data Refused {
 }
 
 Refused is Json { writes_null = true }
+
+spec fn Refused.tells(self, refusal: Refusal) -> Bool {
+  shows_cost(@cost, refusal.price)
+    and @available == refusal.available
+    and @retry_after_seconds == refusal.wait_seconds
+    and shows_branch(@costliest_branch, refusal.costliest_branch)
+    and identical(@suggestion, refusal.suggestion)
+}
 
 fn refuse(refusal: Refusal) -> Response {
   body = Refused {
