@@ -31,14 +31,34 @@ pub data Schema is Json {
   types: Map<Name, RecordType> = Map(),
 }
 
-// Fails unless every record and list is of a type that's declared. Types may refer to each other in
-// a cycle, since a request only goes as deep as it's written.
+// Whether every record and list is of a type that's declared. Types may refer to each other in a
+// cycle, since a request only goes as deep as it's written.
+pub fn Schema.is_complete(self) -> Bool {
+  @has_types_for(@fields) and @types.all((_, record_type) => @has_types_for(record_type.fields))
+}
+
+fn Schema.has_types_for(self, fields: Map<Name, Field>) -> Bool {
+  fields.all((_, field) => match field.record_type {
+    some(type_name) => @types.has(type_name)
+    none => field.max_page_size is none
+  })
+}
+
+// Fails, and says where, unless it's complete.
 pub fn Schema.check(self) {
+  claim succeeds == @is_complete()
+
   @check_fields(@fields, "fields")
-  for name, record_type in @types { @check_fields(record_type.fields, "types.{name}.fields") }
+  for name, record_type in @types {
+    invariant every key, done in @types { _rest.has(key) or @has_types_for(done.fields) }
+
+    @check_fields(record_type.fields, "types.{name}.fields")
+  }
 }
 
 fn Schema.check_fields(self, fields: Map<Name, Field>, parent: Str) {
+  claim succeeds == @has_types_for(fields)
+
   for name, field in fields {
     path = "{parent}.{name}.record_type"
     if field.record_type is some(type_name) {

@@ -81,6 +81,11 @@ pub State is saved_state.Stored {
     kept_prices = tx.keeps_rule("only an operator changes prices", is_operator or same_prices)
     proved require kept_prices
 
+    // Pricing a request panics if it reaches a type that's missing.
+    are_complete = schemas.all_changes(before.schemas, (_, _, now) => now?.is_complete() else true)
+    kept_complete = tx.keeps_rule("a schema declares every type that it uses", are_complete)
+    proved require kept_complete
+
     same_limits =
       allowances.all_changes(before.allowances, (_, was, now) => was?.limits == now?.limits)
     kept_limits = tx.keeps_rule("only an operator changes limits", is_operator or same_limits)

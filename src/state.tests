@@ -1,6 +1,8 @@
 // These tests break each rule in `State.rules` on purpose. The routes never do, so nothing else
 // would notice if a rule were weakened or removed.
+import json
 import ./allowance { Limits }
+import ./samples { shop_json }
 
 const now = Moment.epoch()
 const limits = Limits { ceiling: 100, refill_per_hour: 0 }
@@ -16,9 +18,9 @@ fn set_balance(edit state: State, points: u8) {
   state.allowances.put("ann", allowance)
 }
 
-// Returns the rule that a gateway would break by this edit, or "". Before it, Ann has 70 points
-// and an open charge of 10. There are also four charges that can't be refunded to her.
-fn broken_by(make_edit: fn(edit State)) -> Text {
+// Returns the rule that someone in this role would break by this edit, or "". Before it, Ann has 70
+// points and an open charge of 10. There are also four charges that can't be refunded to her.
+fn broken_by(role: Int = access.gateway_role, make_edit: fn(edit State)) -> Text {
   var before = State {}
   set_balance(edit before, 70)
   before.charges.put(("ann", "open"), charge_of(10))
@@ -26,7 +28,7 @@ fn broken_by(make_edit: fn(edit State)) -> Text {
   before.charges.put(("ann", "of-removed"), Charge { ..charge_of(10), allowance_id: "0" })
   before.charges.put(("cy", "open"), Charge { ..charge_of(10), allowance_id: "2" })
   before.charges.put(("cy", "same-id"), charge_of(10))
-  var after = copy before, tx = saved_state.fake_tx("edge", now)
+  var after = copy before, tx = saved_state.fake_tx("edge", now, role)
   make_edit(edit after)
   saved_state.run_rules(before, after, edit tx)
   "{(tx.broken_rule else return "").text()}"
@@ -38,6 +40,21 @@ test "a gateway can't change prices or limits" {
   expect broken_by(state => state.allowances.put("bo", Allowance.full("1", limits, now)))
     == "only an operator changes limits"
   expect broken_by(state => state.allowances.remove("ann")) == "only an operator changes limits"
+}
+
+fn broken_by_saving(schema: Str) -> Text {
+  broken_by(
+    role: operator_role,
+    state => state.schemas.put("shop", json.decode<Schema>(schema) catch _ {
+      panic("it's a schema")
+    }),
+  )
+}
+
+test "not even an operator can save a schema that lacks a type" {
+  expect broken_by_saving(shop_json) == ""
+  missing = shop_json.replace(each(`"Tag": {`, `"Item": {`), `"Other": {`)
+  expect broken_by_saving(missing) == "a schema declares every type that it uses"
 }
 
 test "an open charge is never edited" {
@@ -121,4 +138,17 @@ test "points aren't taken without a charge, and an allowance keeps its claim to 
   var renamed = Allowance.full("3", limits, now)
   renamed.spend(30)
   expect broken_by(state => state.allowances.put("ann", renamed)) == rule
+}
+
+test "an operator's new limits may cut a balance to the ceiling, but not change it otherwise" {
+  for (ceiling, spent, rule) in [
+    (50, 0, ""),
+    (50, 1, "points only go to charges, or to a lower ceiling"),
+    (200, 130, ""),
+    (200, 129, no_free_points),
+  ] {
+    var changed = Allowance.full("1", Limits { ..limits, ceiling }, now)
+    changed.spend(spent)
+    expect broken_by(role: operator_role, state => state.allowances.put("ann", changed)) == rule
+  }
 }
