@@ -27,6 +27,9 @@ pub fn shop_plan(query: Str) -> List<Branch> {
   json.decode<Query>(query).plan(json.decode<Schema>(shop_json))
 }
 
+// This costs one point more than its page size.
+pub fn tags_query(page_size: Int) -> Text { shop_query(`{"tags":{"page_size":` + "{page_size}}}") }
+
 // Customers, their orders and each order's items. This costs
 // 2 + customers * (3 + orders * (3 + items)).
 pub fn orders_query(customers: Int, orders: Int, items: Int) -> Text {

@@ -1,6 +1,6 @@
 import tasks
 import server/scenarios { Reply, kill, move_clock, start, stored_rows, wait }
-import ../samples { circular_query, orders_query, shop_json, shop_query }
+import ../samples { circular_query, orders_query, shop_json, shop_query, tags_query }
 import ../scenes { available, gateway, operator, set_limits, with_server }
 
 with scenarios
@@ -34,9 +34,6 @@ test "a query that can't be priced is refused" {
 }
 
 fn submit(query: Str) -> Reply { gateway().post("/allowances/ann/charges", query) }
-
-// This costs one point more than its page size.
-fn tags_query(page_size: Int) -> Text { shop_query(`{"tags":{"page_size":` + "{page_size}}}") }
 
 test "a request is charged its quote, down to the last point, and a refused one costs nothing" {
   with_shop(() => {

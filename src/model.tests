@@ -1,0 +1,163 @@
+// Runs generated actions on the whole server and on a plain model of NOTES.md, and compares every
+// reply and balance. The proofs stop at the handlers, so this is what shows that each one passes on
+// the right caller, request and time.
+import server/scenarios { Reply, power_loss, start, wait }
+import ./samples { shop_json, tags_query }
+import ./scenes { gateway, operator, set_limits, with_server }
+
+with scenarios
+
+type Caller = ann | bo
+type Few = Int where 0 <= it <= 2
+type Some = Int where 0 <= it <= 12
+
+type Action =
+  | set_limits(Caller, ceiling: Some, per_minute: Few)
+  | remove(Caller)
+  | price_tags(Few)
+  | submit(Caller, extra_tags: Some)
+  | settle(Caller, charges_ago: Few, tags: Some)
+  | wait(minutes: Some)
+  | lose_power
+
+type Actions = List<Action> where it.size <= 24
+
+// The model counts whole minutes. The calls themselves take far less than it takes to earn a point.
+data Account { ceiling: Int, per_minute: Int, points: Int }
+data Paid { id: Text, caller: Caller, tags: Int, tag_cost: Int, minute: Int, is_open: Bool = true }
+
+data Model {
+  minute: Int = 0,
+  tag_cost: Int = 1,
+  accounts: Map<Caller, Account> = Map(),
+  charges: List<Paid> = [],
+}
+
+fn Model.take_action(edit self, action: Action) {
+  match action {
+    :set_limits(caller, ceiling, per_minute) => {
+      had = @accounts.get(caller)?.points
+      @accounts[caller] = Account { ceiling, per_minute, points: min(had else ceiling, ceiling) }
+      reply = set_limits(caller.name, ceiling, 60 * per_minute)
+      expect reply.status() == if had is none { 201 } else { 200 }
+      expect reply.int_at("available") == @accounts[caller].points
+    }
+    :remove(caller) => {
+      status = operator().delete("/allowances/{caller.name}").status()
+      expect status == if @accounts.has(caller) { 204 } else { 404 }
+      @accounts.swap_remove(caller)
+      for edit paid in @charges {
+        if paid.caller == caller { paid.is_open = false }
+      }
+    }
+    :price_tags(cost) => {
+      @tag_cost = cost
+      schema = shop_json.replace(`"Tag": {"cost": 1}`, `"Tag": {"cost": ` + "{cost}}")
+      expect operator().put("/schemas/shop", schema).status() == 200
+    }
+    :submit(caller, extra_tags) => @submit(caller, 1 + extra_tags)
+    :settle(caller, charges_ago, tags) => @settle(caller, @charges.size - 1 - charges_ago, tags)
+    :wait(minutes) => {
+      wait(1m * minutes)
+      @minute += minutes
+      for caller in @accounts.keys() {
+        edit account = @accounts[caller]
+        account.points = min(account.points + minutes * account.per_minute, account.ceiling)
+      }
+    }
+    :lose_power => {
+      power_loss()
+      start([])
+    }
+  }
+}
+
+fn Model.submit(edit self, caller: Caller, tags: Int) {
+  cost = 1 + tags * @tag_cost
+  expect gateway().post("/quotes", tags_query(tags)).int_at("cost") == cost
+  reply = gateway().post("/allowances/{caller.name}/charges", tags_query(tags))
+  edit account = @accounts.get(caller) else {
+    expect reply.status() == 404
+    return
+  }
+
+  if cost <= account.points {
+    account.points -= cost
+    expect reply.status() == 201
+    id = reply.text_at("id")
+    @charges.push(Paid { id, caller, tags, tag_cost: @tag_cost, minute: @minute })
+  } else {
+    expect_refusal(reply, account, cost, @tag_cost)
+  }
+
+  expect reply.int_at("cost") == cost and reply.int_at("available") == account.points
+}
+
+fn expect_refusal(reply: Reply, account: Account, cost: Int, tag_cost: Int) {
+  expect reply.status() == 429
+  if cost > account.ceiling or account.per_minute == 0 {
+    expect reply.json_at("retry_after_seconds") == "null"
+  } else {
+    seconds = reply.int_at("retry_after_seconds")
+    expect (seconds * account.per_minute).ceil_div(60) == cost - account.points
+    expect reply.header("retry-after") == "{seconds}"
+  }
+
+  if 1 + tag_cost > account.points {
+    expect reply.json_at("suggestion") == "null"
+  } else {
+    tags = (account.points - 1) / tag_cost
+    expect reply.json_at("suggestion.request") == tags_query(tags)
+    expect reply.int_at("suggestion.cost") == 1 + tags * tag_cost
+  }
+}
+
+fn Model.settle(edit self, caller: Caller, at: Int, tags: Int) {
+  edit paid = @charges.get(at) else return
+  counts = `{"counts":{"tags":{"count":` + "{tags}}}}"
+  reply = gateway().post("/allowances/{caller.name}/charges/{paid.id}/settlement", counts)
+  if paid.caller != caller or not paid.is_open or @minute >= paid.minute + 10 {
+    expect reply.status() == 404
+  } else if tags > paid.tags {
+    expect reply.status() == 422
+  } else {
+    edit account = @accounts[caller]
+    refund = min((paid.tags - tags) * paid.tag_cost, account.ceiling - account.points)
+    account.points += refund
+    paid.is_open = false
+    expect reply.int_at("quoted_cost") == 1 + paid.tags * paid.tag_cost
+    expect reply.int_at("actual_cost") == 1 + tags * paid.tag_cost
+    expect reply.int_at("refunded") == refund and reply.int_at("available") == account.points
+  }
+}
+
+fn Model.expect_balances(self) {
+  for caller in Caller.all {
+    shown = gateway().get("/allowances/{caller.name}")
+    if @accounts.get(caller) is some(account) {
+      expect shown.int_at("available") == account.points
+    } else {
+      expect shown.status() == 404
+    }
+  }
+}
+
+// Each caller starts with an open charge, so that even a short list of actions can settle one.
+const opening: List<Action> = [
+  :set_limits(:ann, 12, 1),
+  :set_limits(:bo, 12, 0),
+  :submit(:ann, 5),
+  :submit(:bo, 3),
+]
+
+test "the server agrees with a plain model" (actions: Actions) {
+  set_time_limit(5m)
+  with_server(() => {
+    expect operator().put("/schemas/shop", shop_json).status() == 201
+    var model = Model {}
+    for action in opening + actions {
+      model.take_action(action)
+      model.expect_balances()
+    }
+  })
+}
