@@ -48,3 +48,11 @@ test "only an operator sets limits, and they have to be in range" {
     expect set_limits("ann", 5, 1_000_000_000_001).status() == 400
   })
 }
+
+test "a caller's name may be 256 bytes long, and has no slash" {
+  with_server(() => {
+    expect set_limits("a".repeat(256), 5, 0).status() == 201
+    expect set_limits("a".repeat(257), 5, 0).status() == 404
+    expect set_limits("a%2Fb", 5, 0).status() == 400
+  })
+}

@@ -1,6 +1,7 @@
+import json
 import tasks
 import server/scenarios { Reply, kill, move_clock, start, stored_rows, wait }
-import ../samples { circular_query, orders_query, shop_json, shop_query, tags_query }
+import ../samples { Api, circular_query, orders_query, shop_json, shop_query, tags_query }
 import ../scenes { available, gateway, operator, set_limits, with_server }
 
 with scenarios
@@ -130,6 +131,45 @@ test "a suggestion keeps the request's own keys, and gives page sizes only to li
   })
 }
 
+test "on any schema, a suggestion that's sent back as it stands is charged what it said" (
+  api: Api,
+  shortfall: u8,
+) {
+  set_time_limit(5m)
+  with_server(() => {
+    expect operator().put("/schemas/api", json.encode(api.schema())).status() == 201
+    query = json.encode_deep(api.query())
+    cost = gateway().post("/quotes", query).int_at("cost")
+    if cost == 0 { return }
+
+    budget = cost - 1 - shortfall % cost
+    _ = set_limits("ann", budget, 0)
+    refused = submit(query)
+    if refused.json_at("suggestion") == "null" { return }
+
+    suggested = refused.json_at("suggestion.request")
+    expect without_digits(suggested) == without_digits(query)
+    expect submit(suggested).int_at("cost") == refused.int_at("suggestion.cost")
+  })
+}
+
+// A generated request has no digits but those of its page sizes.
+fn without_digits(query: Str) -> List<u8> { query.bytes.filter(byte => not byte.is_digit()) }
+
+test "a request may be 64 KiB long, and counts 1 MiB" {
+  with_shop(() => {
+    _ = set_limits("ann", 100, 0)
+    for path in ["/quotes", "/allowances/ann/charges"] {
+      expect gateway().post(path, tags_query(1).pad_end(65_537)).status() == 413
+    }
+
+    id = submit(tags_query(1).pad_end(65_536)).text_at("id")
+    settlement = "/allowances/ann/charges/{id}/settlement"
+    expect gateway().post(settlement, `{"counts":{}}`.pad_end(1_048_577)).status() == 413
+    expect gateway().post(settlement, `{"counts":{}}`.pad_end(1_048_576)).status() == 200
+  })
+}
+
 // Reports that this many tags came back.
 fn settle_tags(id: Str, count: Int, caller: Str = "ann") -> Reply {
   counts = `{"counts":{"tags":{"count":` + "{count}}}}"
@@ -208,6 +248,34 @@ test "settlements that arrive together refund once, beside a new charge" {
   })
 }
 
+test "a refund, a charge and a lower ceiling that arrive together act as if in some order" {
+  with_shop(() => {
+    id = open_charge()
+    replies = simulate(only: [], () => tasks.map_index(3, i => match i {
+      0 => settle_tags(id, 9)
+      1 => submit(tags_query(44))
+      else => set_limits("ann", 50, 0)
+    }))
+
+    // She has 40 points. The refund is 50, and the new charge of 45 can only come after it.
+    outcome = (replies[0].int_at("refunded"), replies[1].status(), available("ann"))
+    expect outcome is (50, 201, 45) | (50, 201, 5) | (10, 201, 5) | (50, 429, 50) | (10, 429, 50)
+  })
+}
+
+test "a settlement that's repeated with its key gets the same reply, even after a restart" {
+  with_shop(() => {
+    path = "/allowances/ann/charges/{open_charge()}/settlement"
+    retrying = gateway().with_header("idempotency-key", "first")
+    first = retrying.post(path, `{"counts":{"tags":{"count":9}}}`)
+    expect first.int_at("refunded") == 50
+    kill()
+    start([])
+    expect retrying.post(path, `{"counts":{"tags":{"count":9}}}`).body == first.body
+    expect available("ann") == 90
+  })
+}
+
 test "whatever fails, an acknowledged refund is kept, and a retry isn't refunded again" {
   with_shop(() => {
     id = open_charge()
@@ -254,5 +322,16 @@ test "an empty allowance goes on refilling after a clock that ran ahead is put r
     expect submit(tags_query(29)).int_at("retry_after_seconds") == 30
     wait(30s)
     expect submit(tags_query(29)).status() == 201
+  })
+}
+
+test "a clock that's set back keeps the balance that was last saved, but not the refill since" {
+  with_shop(() => {
+    _ = open_charge(refill_per_hour: 3_600)
+    wait(30s)
+    expect available("ann") == 70
+    move_clock(-1h)
+    expect available("ann") == 40
+    expect submit(tags_query(39)).int_at("available") == 0
   })
 }
