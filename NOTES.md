@@ -5,6 +5,10 @@
   of smaller page sizes. So no field is ever dropped, and such a refusal has no suggestion.
 - **Should a result that overran its page sizes cost more than its quote?** For now its counts are
   refused, and the caller stays charged the quote.
+- **Should a caller keep what refilled just before the clock was set back?** They should lose nothing,
+  but today they lose the refill since their last charge, settlement or change of limits. A refill is
+  worked out from the clock and not saved, so keeping it would take a clock of the server's own. That
+  would also keep the points that a clock gave while it ran ahead.
 
 ## Rules that must always hold
 1. A quote is never below the actual cost of a result that respects the page sizes.
@@ -16,12 +20,15 @@
 5. I get back exactly the part of a charge that I didn't use, up to my ceiling, and only once.
 6. A charge or a refund that was acknowledged survives a crash.
 7. Only an operator can change prices, ceilings and refill rates.
+8. My balance rises only by refills and refunds of my own open charges, and falls only by my own
+   charges or a lower ceiling.
 
 ## Other rules
 - Every gateway may charge every caller. A caller with no allowance gets 404.
 - A new allowance starts full. A lower ceiling cuts its balance at once, and a higher one adds room
   but no points.
-- Allowances refill while the server is down. A clock that's set back neither adds nor takes points.
+- Allowances refill while the server is down. A clock that's set back adds no points, and takes none
+  that were saved (see the open question). Refilling goes on from the caller's next request.
 - A charge is settled at the prices that it was quoted, even if its schema has changed or gone.
 - A charge that expires stands in full. Settling one that's expired or already settled gets 404, and
   so does settling one whose allowance was removed, even if the caller has a new one.
