@@ -152,6 +152,7 @@ fn suggest(query: Query, plan: [Branch], budget: Points, state: ProofOnly<State>
     }
   }
 
+  // So when the request is submitted, it will be quoted at what this plan costs.
   proof state.plan_has_quote(request, smaller, max_page_size)
   Suggestion { cost: cost.total_price(smaller), request }
 }

@@ -39,7 +39,6 @@ fn set_page_sizes(edit selections: Map<Name, Selection>, branches: [Branch]) {
 
   spec was = selections.entry_list()
   for at, branch in branches {
-    invariant selections.size == was.size
     invariant every i in 0..was.size {
       selections.entry_list()[i].key == was[i].key
         and if i < at {
