@@ -83,21 +83,42 @@ NOTES.md has the limits and the finer rules.
 
 ## What's proved, and what's tested
 
-Proved for every request, once it has been matched with its schema, and taking the store's tables on
-trust:
+The proofs start from a request that has been read from its JSON, and the time that the store gives.
+They cover calls that return, so they don't rule out a 500, and they take the store and the JSON
+library on trust.
+
+**Proved for every schema, request and allowance:**
+- A request is priced if and only if it fits its schema. Every field in it is priced, with its own
+  page size and the schema's costs, by the formula above.
 - The quote is never below the actual cost of counts that respect the page sizes.
-- Suggested page sizes fit the allowance as it is when they're worked out, and none is larger than
-  was asked for. There's a suggestion whenever pages of one record would fit.
+- A request is charged if and only if its quote is affordable, and then exactly that. The receipt
+  has the cost, the balance that's left and the expiry that was saved. A refusal changes nothing.
+- A refusal has the cost, the balance, the costliest branch with its paths and costs, and the
+  shortest wait in whole seconds after which refilling pays for the request.
+- A suggested request fits the schema, is quoted at the suggested cost, and fits the allowance as it
+  is at that moment. It differs from the original only by smaller page sizes. There's a suggestion
+  whenever pages of one record would fit.
+- The JSON of a receipt or a refusal says what was decided.
+- A charge can be settled if and only if it's open and the counts respect its pages. That refunds
+  exactly the unused part, up to the ceiling, closes the charge, and gives the right `quoted_cost`,
+  `actual_cost`, `refunded` and `available`.
+- Charging and settling leave every other allowance, open charge and schema alone.
 - An allowance is never above its ceiling or below zero. It refills at exactly its rate, however
-  often it's used.
-- A request is charged if and only if its quote is affordable, and then exactly that. A refusal
-  changes no balance.
-- Settling an open charge refunds exactly the unused part, up to the ceiling, and closes the charge.
+  often it's used, as long as the clock doesn't go back.
 
-Checked on every change, as the server runs: only an operator changes prices or limits, each new
-charge is taken from its caller's allowance, and no allowance gains more than its refill and the
-charges that were closed.
+**Proved for every route and job, and also checked on every change as the server runs:**
+- Only someone who's signed in as an operator changes prices or limits.
+- A saved schema declares every type that it uses.
+- Each new charge is taken from its caller's allowance, and an open charge is never edited.
+- Apart from its refill, an allowance gains no more than its own unexpired charges that close in the
+  same change. It loses points only to its own new charges or to a lower ceiling.
 
-Only tested: matching a request with its schema, writing suggested page sizes back into it, that no
-suggested page could be larger, the path and costs of the costliest branch, sign-in and the HTTP
-replies, requests that arrive together, and surviving crashes and disk faults.
+**Only tested:**
+- Sign-in, and reading requests and counts from JSON, which includes a suggestion that's sent back.
+- That each handler passes on the right caller, request and time, and the rest of the replies:
+  errors, headers, balances, lists, and the JSON of quotes and settlements. src/model.tests compares
+  the whole server with a plain model.
+- That no suggested page could be larger, and which pages are cut first.
+- That a charge is forgotten when it expires and no sooner, and what happens when the clock is set
+  back.
+- Requests that arrive together, retries, and surviving crashes and disk faults.
