@@ -1,8 +1,7 @@
 // Runs the built server on real sockets and files, with the largest bodies that it takes.
 import exec
 import json { Json }
-import settings
-import web
+import ./support/built { call, members, start }
 
 data Priced is Json { cost: Int }
 data Receipt is Json { id: Text, cost: Int, available: Int }
@@ -10,39 +9,7 @@ data Suggestion is Json { cost: Int, request: json.RawJson }
 data Refusal is Json { available: Int, suggestion: Suggestion }
 data Settlement is Json { actual_cost: Int, available: Int }
 
-const token = "a-token-for-this-script"
 const ceiling = 100_000_000
-
-// Starts the server, and waits until it says that it's ready.
-fn start() -> exec.Child {
-  program = settings.program("PROGRAM") else panic("PROGRAM isn't set")
-  tokens: List<exec.Variable> = [
-    exec.Variable { name: "OPERATOR_TOKENS", value: "olga:{token}" },
-    exec.Variable { name: "GATEWAY_TOKENS", value: "edge:another-{token}" },
-  ]
-  options = exec.Start {
-    output: :pipe,
-    error: :inherit,
-    env: tokens,
-    overrides: exec.any_environment(),
-  }
-
-  :started(server) = exec.start(program, options) else panic("the server didn't start")
-  if Exec.stream(server, :output)?.next() is none { panic("the server didn't start") }
-  server
-}
-
-fn call(api: web.Client, method: Str, path: Url, body: Str, status: Int) -> List<u8> {
-  sent = api.send(path, web.Request { method, body: :bytes("application/json", body) })
-  :response(response) = sent else panic("there was no response")
-  if response.status != status { panic("expected {status}, and got {response.status}") }
-  response.body
-}
-
-// Returns the members "f0", "f1" and so on, each with this value.
-fn members(count: Size, value: Str) -> Text {
-  List.filled_by(count, i => "\"f{i}\":{value}").join(",")
-}
 
 // Just under 1 MiB. Each of a Node's fields is a list of Nodes.
 fn largest_schema() -> Text {
@@ -60,8 +27,7 @@ fn deep_and_wide(level: Str, leaf: Str) -> Text {
 }
 
 fn main() {
-  url = settings.url("URL") else panic("URL isn't set")
-  api = web.Client { site: web.site(url), auth: web.bearer_from_secret(token, url) }
+  api = built.operator()
   var server = start()
   _ = call(api, "PUT", "/schemas/graph", largest_schema(), 201)
   _ = call(api, "PUT", "/allowances/ann", "\{\"ceiling\":{ceiling},\"refill_per_hour\":0}", 201)
