@@ -54,3 +54,8 @@ pub fn total_price(branches: [Branch], limit: PageSize = max_page_size) -> Price
 
   total
 }
+
+// The number of fields in a plan, at every level.
+pub fn field_count(branches: [Branch]) -> Size {
+  branches.sum(branch => 1 + field_count(branch.children))
+}

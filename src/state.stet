@@ -17,10 +17,24 @@ pub type CallerId = Text where 1 <= it.size <= 256
 pub data Charge { allowance_id: Text, cost: Points, plan: List<Branch>, expires_at: Moment }
   where cost == total_price(plan)
 
-pub data ChargeIndexes { expiry: store.Due }
+// A plan takes memory for each of its fields. An allowance limits those that cost a point apiece,
+// and this is how many more the charge has.
+fn Charge.unpaid_fields(self) -> Size { max(cost.field_count(@plan) - @cost, 0) }
+
+// An allowance whose open charges have this many unpaid fields can't open another.
+pub const unpaid_field_limit = 100_000
+
+pub data ChargeIndexes {
+  expiry: store.Due,
+  unpaid_fields: store.Index<Text>,  // by allowance id
+}
 
 pub ChargeIndexes is store.Indexes<(Text, Text), Charge> {
-  fn add_keys(edit self, _key: (Text, Text), charge: Charge) { @expiry.add(charge.expires_at) }
+  fn add_keys(edit self, _key: (Text, Text), charge: Charge) {
+    @expiry.add(charge.expires_at)
+    unpaid = charge.unpaid_fields()
+    if unpaid > 0 { @unpaid_fields.add_amount(charge.allowance_id, unpaid) }
+  }
 }
 
 pub type State {
@@ -72,6 +86,11 @@ pub fn State.allowance_of(self, caller: Str) -> Allowance {
     else fail error.new(404, "that caller has no allowance", code: "unknown_caller")
 }
 
+// The total for all of this allowance's open charges.
+pub fn State.unpaid_fields(self, allowance_id: Text) -> Size {
+  @charges.sum_by(it => it.unpaid_fields, allowance_id)
+}
+
 pub State is saved_state.Stored {
   fn rules(before: State, after: State, edit tx: Tx) {
     State { schemas, allowances, charges } = after
@@ -106,6 +125,14 @@ pub State is saved_state.Stored {
 
     kept_paid = tx.keeps_rule("a new charge is taken from its caller's allowance", is_paid_for)
     proved require kept_paid
+
+    has_room = charges.all_changes(before.charges, (_, was, now) => {
+      (none, some(charge)) = (was, now) else return true
+      before.unpaid_fields(charge.allowance_id) < unpaid_field_limit
+    })
+
+    kept_room = tx.keeps_rule("a caller can't fill the memory without paying", has_room)
+    proved require kept_room
 
     no_free_points = allowances.all_changes(before.allowances, (caller, was, now) => {
       (some(had), some(has)) = (was, now) else return true

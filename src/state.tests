@@ -2,7 +2,7 @@
 // would notice if a rule were weakened or removed.
 import json
 import ./allowance { Limits }
-import ./samples { shop_json }
+import ./samples { Shape, shop_json }
 
 const now = Moment.epoch()
 const limits = Limits { ceiling: 100, refill_per_hour: 0 }
@@ -28,6 +28,10 @@ fn broken_by(role: Int = access.gateway_role, make_edit: fn(edit State)) -> Text
   before.charges.put(("ann", "of-removed"), Charge { ..charge_of(10), allowance_id: "0" })
   before.charges.put(("cy", "open"), Charge { ..charge_of(10), allowance_id: "2" })
   before.charges.put(("cy", "same-id"), charge_of(10))
+  broken_from(before, role, make_edit)
+}
+
+fn broken_from(before: State, role: Int, make_edit: fn(edit State)) -> Text {
   var after = copy before, tx = saved_state.fake_tx("edge", now, role)
   make_edit(edit after)
   saved_state.run_rules(before, after, edit tx)
@@ -151,4 +155,40 @@ test "an operator's new limits may cut a balance to the ceiling, but not change 
     changed.spend(spent)
     expect broken_by(role: operator_role, state => state.allowances.put("ann", changed)) == rule
   }
+}
+
+fn broken_by_adding_to(free_fields: Size) -> Text {
+  free = Branch { key: "a", fetch_cost: 0, record_cost: 0, page_size: 1, children: [] }
+  var before = State {}
+  set_balance(edit before, 70)
+  before.charges.put(("ann", "wide"), Charge {
+    ..charge_of(0),
+    plan: List.filled(free_fields, free),
+  })
+
+  broken_from(before, access.gateway_role, state => state.charges.put(("ann", "new"), charge_of(0)))
+}
+
+test "no charge is opened on top of 100,000 unpaid fields" {
+  expect broken_by_adding_to(99_999) == ""
+  expect broken_by_adding_to(100_000) == "a caller can't fill the memory without paying"
+}
+
+test "every field of an open charge is either paid for or counted, at any depth" (
+  requests: List<(Shape, Bool)>,
+) {
+  var state = State {}, unpaid = 0
+  for at, (shape, is_free) in requests {
+    var parts = copy shape.parts
+    if is_free {
+      parts = parts.map(part => samples.Part { ..part, fetch_cost: 0, record_cost: 0 })
+    }
+
+    plan = samples.plan_of(Shape { parts })
+    paid = cost.total_price(plan)
+    state.charges.put(("ann", "{at}"), Charge { ..charge_of(0), cost: paid, plan })
+    unpaid += max(parts.size - paid, 0)
+  }
+
+  expect state.unpaid_fields("1") == unpaid and state.unpaid_fields("2") == 0
 }
