@@ -15,13 +15,15 @@
 2. A suggested request fits my allowance at the moment it's suggested, and differs from mine only by
    smaller page sizes.
 3. Refills and refunds never lift an allowance above its ceiling.
-4. I'm charged the quote if I can afford it, and otherwise nothing. Two requests never spend the
-   same points.
+4. I'm charged the quote if I can afford it and am within rule 9, and otherwise nothing. Two requests
+   never spend the same points.
 5. I get back exactly the part of a charge that I didn't use, up to my ceiling, and only once.
 6. A charge or a refund that was acknowledged survives a crash.
 7. Only an operator can change prices, ceilings and refill rates.
 8. My balance rises only by refills and refunds of my own open charges, and falls only by my own
    charges or a lower ceiling.
+9. My open charges can't fill the server's memory for free. Once they have 100,000 unpaid fields, I
+   can't open another.
 
 ## Other rules
 - Every gateway may charge every caller. A caller with no allowance gets 404.
@@ -45,4 +47,7 @@
 - A name or a key is 1 to 64 ASCII letters, digits, underscores or hyphens, and an object can't repeat
   one. A caller's name is 1 to 256 bytes, with no slash.
 - A request may be 32 levels deep and 64 KiB long. Any other body may be 1 MiB.
-- Nothing but memory limits the number of open charges. When it's nearly full, new ones get 507.
+- A charge's unpaid fields are its number of fields, at every level, less its cost if that's smaller.
+  A caller at rule 9's limit gets 429 `too_many_open_charges` for any request, with no suggestion,
+  until enough of their charges are settled or expire.
+- Only allowances limit the fields that are paid for. When memory is nearly full, new charges get 507.

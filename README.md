@@ -75,6 +75,8 @@ gateway 127.0.0.1:8080/allowances/ann/charges/$id/settlement --json '{"counts": 
   `"recent": {"field": "orders", "page_size": 5}`.
 - **Counts** use the request's keys, and each is a total over the whole result. A field that's left
   out is taken to have come back full.
+- **Settle every charge,** even a free one. A caller who leaves too many cheap ones open gets 429
+  `too_many_open_charges`.
 - **Retries.** A write that repeats an `idempotency-key` header within ten minutes isn't done again.
 - **Errors** have an `error` code, a `message` and often the `field` at fault. Malformed input gets
   400, and input that doesn't fit the schema or the request gets 422.
@@ -91,8 +93,9 @@ library on trust.
 - A request is priced if and only if it fits its schema. Every field in it is priced, with its own
   page size and the schema's costs, by the formula above.
 - The quote is never below the actual cost of counts that respect the page sizes.
-- A request is charged if and only if its quote is affordable, and then exactly that. The receipt
-  has the cost, the balance that's left and the expiry that was saved. A refusal changes nothing.
+- A request is charged if and only if its quote is affordable and its caller is under the limit on
+  unpaid fields, and then exactly that. The receipt has the cost, the balance that's left and the
+  expiry that was saved. A refusal changes nothing.
 - A refusal has the cost, the balance, the costliest branch with its paths and costs, and the
   shortest wait in whole seconds after which refilling pays for the request.
 - A suggested request fits the schema, is quoted at the suggested cost, and fits the allowance as it
@@ -110,6 +113,7 @@ library on trust.
 - Only someone who's signed in as an operator changes prices or limits.
 - A saved schema declares every type that it uses.
 - Each new charge is taken from its caller's allowance, and an open charge is never edited.
+- No charge is opened for a caller who's at the limit on unpaid fields. Counting those is only tested.
 - Apart from its refill, an allowance gains no more than its own unexpired charges that close in the
   same change. It loses points only to its own new charges or to a lower ceiling.
 

@@ -7,7 +7,7 @@ import ./costliest { Share }
 import ./query { Query, resized_query_has_plan }
 import ./schema { Name, max_page_size }
 import ./shrink
-import ./state { Charge, State }
+import ./state { Charge, State, unpaid_field_limit }
 import ./usage { Counted, actual_total, respects_pages }
 
 // After this, a charge stands in full. The request may have run, so nothing is refunded.
@@ -70,13 +70,14 @@ spec fn is_affordable_version(
     and quote <= budget
 }
 
-// Fails if the query doesn't fit a saved schema, or the caller has no allowance. `id` has to be
-// new.
+// Fails if the query doesn't fit a saved schema, or the caller has no allowance or too many open
+// charges. `id` has to be new.
 pub fn charge(edit state: State, caller: Str, id: Str, query: Query, now: Moment) -> Decision {
   spec quoted = (old state).quote(query)
   spec quote = quoted else 0
   spec held = held_by(old state, caller, now)
-  claim fails == (quoted is none or held is none)
+  spec has_room = held is some(before) and (old state).unpaid_fields(before.id) < 100_000
+  claim succeeds == (quoted is not none and has_room)
   claim if succeeds and held is some(before) {
     (result is :charged(_)) == (quote <= before.available())
   }
@@ -115,6 +116,12 @@ pub fn charge(edit state: State, caller: Str, id: Str, query: Query, now: Moment
 
   plan = state.plan(query)
   var allowance = state.allowance_of(caller).at(now)
+
+  // This doesn't depend on the request, so it can't refuse one that was just suggested.
+  if state.unpaid_fields(allowance.id) >= unpaid_field_limit {
+    fail error.new(429, "that caller has too many unsettled charges", code: "too_many_open_charges")
+  }
+
   price = cost.total_price(plan)
   if price > allowance.available() {
     return :refused(Refusal {

@@ -1,13 +1,14 @@
 // Runs the built server with little memory, and tries to fill it with open charges.
 import exec
-import ./support/built { call, members, send }
+import ./support/built { call, members }
 
 const schema = `{"fields":{"free":{"cost":0},"paid":{"cost":10}}}`
 const small_query = `{"schema":"api","fields":{"paid":{}}}`
+const wide_fields = 2_600
 
 // Its plan takes about 230 KB.
 fn wide_query(field: Str) -> Text {
-  `{"schema":"api","fields":{` + members(2_600, "\{\"field\":\"{field}\"}") + "}}"
+  `{"schema":"api","fields":{` + members(wide_fields, "\{\"field\":\"{field}\"}") + "}}"
 }
 
 fn main() {
@@ -19,8 +20,9 @@ fn main() {
 
   // A caller with no points at all doesn't crowd out one who pays.
   free_query = wide_query("free")
-  for _ in 0..1_500 {
-    if send(gateway, "POST", "/allowances/eve/charges", free_query).status != 201 { break }
+  for sent in 0..1_500 {
+    status = if sent * wide_fields < 100_000 { 201 } else { 429 }
+    _ = call(gateway, "POST", "/allowances/eve/charges", free_query, status)
   }
 
   _ = call(gateway, "POST", "/allowances/ann/charges", small_query, 201)

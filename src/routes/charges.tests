@@ -312,6 +312,45 @@ test "a charge that isn't settled in ten minutes stands in full, and is forgotte
   })
 }
 
+// Has 2,200 fields, and costs as much as the last of them, which is a page of this many tags.
+fn wide_query(tags: Int) -> Text {
+  free = List.filled_by(2_199, i => "\"f{i}\":\{\"field\":\"version\"},").join("")
+  tags_query(tags).replace(`"fields":{`, `"fields":{` + free)
+}
+
+test "a caller with 100,000 unpaid fields waits until a charge is settled or expires" {
+  set_time_limit(5m)
+  with_shop(() => {
+    for caller in ["ann", "bo"] { _ = set_limits(caller, 100_000, 0) }
+
+    // Each of these pays for 200 of its fields.
+    ids = List.filled_by(50, _ => submit(wide_query(199)).text_at("id"))
+    kill()
+    start([])
+    refused = submit(tags_query(1))
+    expect refused.status() == 429 and refused.text_at("error") == "too_many_open_charges"
+    expect available("ann") == 90_000
+    expect gateway().post("/allowances/bo/charges", wide_query(1)).status() == 201
+
+    expect settle_tags(ids[0], 0).int_at("refunded") == 199
+    statuses = tasks.map_index(3, _ => submit(wide_query(199)).status())
+    expect statuses.sorted() == [201, 429, 429]
+
+    wait(605s)
+    expect submit(wide_query(199)).status() == 201
+  })
+}
+
+test "a caller who pays a point a field can have any number open" {
+  set_time_limit(5m)
+  with_shop(() => {
+    _ = operator()
+      .put("/schemas/shop", shop_json.replace(`"version": {"cost": 0}`, `"version": {"cost": 1}`))
+    _ = set_limits("ann", 1_000_000, 0)
+    for _ in 0..50 { expect submit(wide_query(1)).status() == 201 }
+  })
+}
+
 test "an empty allowance goes on refilling after a clock that ran ahead is put right" {
   with_shop(() => {
     move_clock(24h * 365)
