@@ -24,3 +24,19 @@ test "a branch that's too costly to count is followed to its end" {
   found = branch(shop_plan(circular_query(15)))
   expect found.size == 31 and found.all(share => share.price == priceless)
 }
+
+// A list of customers, with `rounds` lists of orders nested in it. Every page has 100 records.
+fn nested_lists(key: Str, rounds: Int) -> Text {
+  down = `"orders":{"page_size":100,"fields":{"customer":{"fields":{`.repeat(rounds)
+  "\"{key}\":"
+    + `{"field":"customers","page_size":100,"fields":{`
+    + down
+    + "}}}}".repeat(rounds)
+    + "}}"
+}
+
+test "of two branches that are too costly to count, the costlier is named" {
+  (trillions, far_more) = (nested_lists("trillions", 5), nested_lists("far_more", 15))
+  expect shares(shop_query("\{{trillions},{far_more}}")).starts_with("far_more=")
+  expect shares(shop_query("\{{far_more},{trillions}}")).starts_with("far_more=")
+}
