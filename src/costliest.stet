@@ -23,12 +23,12 @@ pub spec fn is_branch(shares: [Share], siblings: [Branch], parent: Str, fetches:
   }
 }
 
-// The first of them wins a tie, and costs that are too large to count are tied.
+// The first of them wins a tie.
 spec fn is_costliest(siblings: [Branch], at: Int) -> Bool {
   chosen = siblings.get(at) else return false
-  most = min(worst_cost(chosen), priceless)
+  most = worst_cost(chosen)
   every i, other in siblings {
-    if i < at { worst_cost(other) < most } else { min(worst_cost(other), priceless) <= most }
+    if i < at { worst_cost(other) < most } else { worst_cost(other) <= most }
   }
 }
 
