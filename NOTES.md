@@ -39,7 +39,7 @@
   lists in the order they're written, outer before inner. It reserves nothing.
 - The costliest branch follows the costliest field at each level, and ends above the first that's
   free. Each cost includes the fields below it. The first field wins a tie.
-- A cost over 1,000,000,000,000 is shown as null and is never affordable. Such costs count as tied.
+- A cost over 1,000,000,000,000 is shown as null and is never affordable.
 - `retry_after_seconds` is for the request as it was sent, and is also the Retry-After header. It's
   null if the cost is over the ceiling or the allowance doesn't refill.
 - A field's or a type's cost is 0 to 1,000,000, and a page size is 1 to 1,000,000. A ceiling, an

@@ -1,4 +1,5 @@
 // Finds where the cost of a request comes from.
+import big
 import ./cost { Branch, Price, priceless, worst_cost }
 import ./problem
 
@@ -57,7 +58,32 @@ fn find_costliest(siblings: [Branch]) -> Int? {
   claim (result is none) == siblings.is_empty()
   claim if result is some(at) { is_costliest(siblings, at) }
 
-  siblings.map(sibling => cost.price(sibling)).find_max_by(price => price)
+  var costliest: Int? = none, most = big.Integer.from_int(-1)
+  for at, sibling in siblings {
+    invariant match costliest {
+      some(found) =>
+        is_costliest(siblings[..at], found) and most.value() == worst_cost(siblings[found])
+      none => at == 0 and most.value() < 0
+    }
+
+    exact = exact_cost(sibling)
+    if exact.compare(most) > 0 {
+      costliest = at
+      most = exact
+    }
+  }
+
+  costliest
+}
+
+// Prices stop at `priceless`, so they can't tell which of two such branches costs more.
+fn exact_cost(branch: Branch) -> big.Integer {
+  claim result.value() == worst_cost(branch)
+
+  var per_record = big.Integer.from_int(branch.record_cost)
+  for child in branch.children { per_record = per_record.add(exact_cost(child)) }
+
+  per_record.mul_int(branch.page_size).add_int(branch.fetch_cost)
 }
 
 fn times(a: Price, b: Price) -> Price {
