@@ -1,0 +1,58 @@
+// Checks that a caller whose huge requests are refused doesn't hold up everyone else's writes.
+import exec
+import tasks
+import ./support/built { call, members }
+
+const rivals = 4
+
+fn schema() -> Text {
+  list = `"list":{"cost":1,"record_type":"Node","max_page_size":1000000}`
+  free = members(5_500, `{"cost":0}`)
+  "\{\"fields\":\{{list}},\"types\":\{\"Node\":\{\"cost\":1,\"fields\":\{{list},{free}}}}}"
+}
+
+// Nests lists around this many free fields.
+fn query(lists: Size, free_fields: Size) -> Text {
+  `{"schema":"graph","fields":{`
+    + `"list":{"page_size":1000000,"fields":{`.repeat(lists)
+    + members(free_fields, "\{}")
+    + "}}".repeat(lists + 1)
+}
+
+// Submits the query until the deadline, and returns how many times it was refused.
+fn refusals(caller: Str, body: Str, deadline: MonotonicTime) -> Int {
+  gateway = built.gateway()
+  var count = 0
+  while Clock.monotonic() < deadline {
+    _ = call(gateway, "POST", "/allowances/{caller}/charges", body, 429)
+    count += 1
+  }
+
+  count
+}
+
+fn main() {
+  server = built.start()
+  operator = built.operator()
+  _ = call(operator, "PUT", "/schemas/graph", schema(), 201)
+  for caller in ["ann", "eve"] {
+    _ = call(operator, "PUT", "/allowances/{caller}", `{"ceiling":100,"refill_per_hour":0}`, 201)
+  }
+
+  // Ann's requests are refused too, so they wait their turn to write but never wait for the disk.
+  deadline = Clock.monotonic() + 3s
+  counts = tasks.map_index(1 + rivals, i => {
+    if i == 0 {
+      refusals("ann", query(1, 1), deadline)
+    } else {
+      refusals("eve", query(31, 5_500), deadline)
+    }
+  })
+
+  // If they queued behind Eve's, she'd get one answer for each `rivals` of those.
+  (small, huge) = (counts[0], counts[1..].sum())
+  Log.line("{small} small requests were answered, and {huge} huge ones")
+  if small < huge { panic("small requests wait for the huge ones") }
+
+  if exec.stop(server, :term, 10s) is not :exited(0) { panic("the server didn't stop cleanly") }
+}
