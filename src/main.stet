@@ -8,11 +8,18 @@ import server/config
 import server/http
 import server/saved_state
 import ./access
+import ./costliest
 import ./ledger
 import ./routes/allowances
 import ./routes/charges
 import ./routes/schemas
+import ./shrink
 import ./state { database }
+
+// Explaining a cost can be slow, and its caller pays nothing. So it's only ever done in a read, and
+// never in a change, which every other write would wait for.
+claim before shrink.to_fit(_, _) inside saved_state.Database.read { true }
+claim before costliest.branch(_) inside saved_state.Database.read { true }
 
 fn add_routes(edit router: http.Router<Text>) {
   schemas.add_routes(edit router)
