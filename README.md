@@ -117,6 +117,9 @@ library on trust.
 - Apart from its refill, an allowance gains no more than its own unexpired charges that close in the
   same change. It loses points only to its own new charges or to a lower ceiling.
 
+It's also proved that no route or job works out a suggestion or a costliest branch while other
+writes wait.
+
 **Only tested:**
 - Sign-in, and reading requests and counts from JSON, which includes a suggestion that's sent back.
 - That each handler passes on the right caller, request and time, and the rest of the replies:

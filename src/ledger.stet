@@ -26,8 +26,6 @@ pub data Refusal {
   suggestion: Suggestion?,
 }
 
-pub type Decision = charged(Receipt) | refused(Refusal)
-
 // The allowance that the caller has at `now`, for claims.
 spec fn held_by(state: State, caller: Str, now: Moment) -> Allowance? {
   allowance = try state.allowances.row(caller)
@@ -70,19 +68,24 @@ spec fn is_affordable_version(
     and quote <= budget
 }
 
-// Fails if the query doesn't fit a saved schema, or the caller has no allowance or too many open
-// charges. `id` has to be new.
-pub fn charge(edit state: State, caller: Str, id: Str, query: Query, now: Moment) -> Decision {
-  spec quoted = (old state).quote(query)
-  spec quote = quoted else 0
+// Whether the query fits a saved schema, and the caller has an allowance that can open a charge.
+spec fn can_submit(state: State, caller: Str, query: Query) -> Bool {
+  state.quote(query) is not none
+    and state.allowances.row(caller) is some(allowance)
+    and state.unpaid_fields(allowance.id) < 100_000
+}
+
+// Returns none if the caller can't afford the query, and `refusal` then says why. `id` has to be
+// new.
+pub fn charge(edit state: State, caller: Str, id: Str, query: Query, now: Moment) -> Receipt? {
+  spec quote = (old state).quote(query) else 0
   spec held = held_by(old state, caller, now)
-  spec has_room = held is some(before) and (old state).unpaid_fields(before.id) < 100_000
-  claim succeeds == (quoted is not none and has_room)
+  claim succeeds == can_submit(old state, caller, query)
   claim if succeeds and held is some(before) {
-    (result is :charged(_)) == (quote <= before.available())
+    (result is not none) == (quote <= before.available())
   }
 
-  claim if succeeds and held is some(before) and result is :charged(receipt) {
+  claim if succeeds and held is some(before) and result is some(receipt) {
     (receipt.id, receipt.cost) == (id, quote)
       and receipt.available == before.available() - quote
       and receipt.expires_at == now + 10m
@@ -90,48 +93,20 @@ pub fn charge(edit state: State, caller: Str, id: Str, query: Query, now: Moment
   }
 
   // The charge is new, and is saved as the receipt describes it.
-  claim if succeeds and held is some(before) and result is :charged(receipt) {
+  claim if succeeds and held is some(before) and result is some(receipt) {
     (old state).charges.row((caller, id)) is none
       and state.charges.row((caller, id)) is some(open)
       and (open.allowance_id, open.cost, open.expires_at) == (before.id, quote, receipt.expires_at)
       and (old state).is_plan_of(query, open.plan)
   }
 
-  claim if succeeds and held is some(before) and result is :refused(refused) {
-    refused.price == min(quote, priceless)
-      and refused.available == before.available()
-      and is_shortest_wait(refused.wait_seconds, before, quote)
-      and is_affordable_version(refused.suggestion, old state, query, before.available())
-  }
-
-  claim if succeeds and result is :refused(refused) {
-    any plan: List<Branch> {
-      (old state).is_plan_of(query, plan)
-        and costliest.is_branch(refused.costliest_branch, plan, "", 1)
-    }
-  }
-
-  claim if fails or result is :refused(_) { identical(state, old state) }
+  claim if fails or result is none { identical(state, old state) }
   claim leaves_others_alone(old state, state, caller, id)
 
   plan = state.plan(query)
-  var allowance = state.allowance_of(caller).at(now)
-
-  // This doesn't depend on the request, so it can't refuse one that was just suggested.
-  if state.unpaid_fields(allowance.id) >= unpaid_field_limit {
-    fail error.new(429, "that caller has too many unsettled charges", code: "too_many_open_charges")
-  }
-
+  var allowance = allowance_to_charge(state, caller, now)
   price = cost.total_price(plan)
-  if price > allowance.available() {
-    return :refused(Refusal {
-      price,
-      available: allowance.available(),
-      wait_seconds: allowance.seconds_until(price),
-      costliest_branch: costliest.branch(plan),
-      suggestion: suggest(query, plan, allowance.available(), proof_only(state)),
-    })
-  }
+  if price > allowance.available() { return none }
 
   allowance.spend(price)
   state.allowances.put(caller, allowance)
@@ -143,7 +118,51 @@ pub fn charge(edit state: State, caller: Str, id: Str, query: Query, now: Moment
     expires_at,
   })
 
-  :charged(Receipt { id, cost: price, available: allowance.available(), expires_at })
+  Receipt { id, cost: price, available: allowance.available(), expires_at }
+}
+
+// Explains why the caller can't afford the query, or returns none if they can.
+pub fn refusal(state: State, caller: Str, query: Query, now: Moment) -> Refusal? {
+  spec quote = state.quote(query) else 0
+  spec held = held_by(state, caller, now)
+  claim succeeds == can_submit(state, caller, query)
+  claim if succeeds and held is some(before) { (result is none) == (quote <= before.available()) }
+
+  claim if succeeds and held is some(before) and result is some(refused) {
+    refused.price == min(quote, priceless)
+      and refused.available == before.available()
+      and is_shortest_wait(refused.wait_seconds, before, quote)
+      and is_affordable_version(refused.suggestion, state, query, before.available())
+  }
+
+  claim if succeeds and result is some(refused) {
+    any plan: List<Branch> {
+      state.is_plan_of(query, plan) and costliest.is_branch(refused.costliest_branch, plan, "", 1)
+    }
+  }
+
+  plan = state.plan(query)
+  allowance = allowance_to_charge(state, caller, now)
+  price = cost.total_price(plan)
+  if price <= allowance.available() { return none }
+
+  Refusal {
+    price,
+    available: allowance.available(),
+    wait_seconds: allowance.seconds_until(price),
+    costliest_branch: costliest.branch(plan),
+    suggestion: suggest(query, plan, allowance.available(), proof_only(state)),
+  }
+}
+
+// The limit doesn't depend on the request, so it can't refuse one that was just suggested.
+fn allowance_to_charge(state: State, caller: Str, now: Moment) -> Allowance {
+  allowance = state.allowance_of(caller).at(now)
+  if state.unpaid_fields(allowance.id) >= unpaid_field_limit {
+    fail error.new(429, "that caller has too many unsettled charges", code: "too_many_open_charges")
+  }
+
+  allowance
 }
 
 fn suggest(query: Query, plan: [Branch], budget: Points, state: ProofOnly<State>) -> Suggestion? {

@@ -3,8 +3,6 @@ import exec
 import tasks
 import ./support/built { call, members }
 
-const rivals = 4
-
 fn schema() -> Text {
   list = `"list":{"cost":1,"record_type":"Node","max_page_size":1000000}`
   free = members(5_500, `{"cost":0}`)
@@ -32,7 +30,9 @@ fn refusals(caller: Str, body: Str, deadline: MonotonicTime) -> Int {
 }
 
 fn main() {
-  server = built.start()
+  // Connections on one thread wait for each other anyway. So the server gets more threads than Eve
+  // has connections, on any machine, and only the fastest of Ann's counts.
+  server = built.start([exec.Variable { name: "STET_CORES", value: "8" }])
   operator = built.operator()
   _ = call(operator, "PUT", "/schemas/graph", schema(), 201)
   for caller in ["ann", "eve"] {
@@ -41,18 +41,19 @@ fn main() {
 
   // Ann's requests are refused too, so they wait their turn to write but never wait for the disk.
   deadline = Clock.monotonic() + 3s
-  counts = tasks.map_index(1 + rivals, i => {
-    if i == 0 {
+  counts = tasks.map_index(8, i => {
+    if i < 4 {
       refusals("ann", query(1, 1), deadline)
     } else {
       refusals("eve", query(31, 5_500), deadline)
     }
   })
 
-  // If they queued behind Eve's, she'd get one answer for each `rivals` of those.
-  (small, huge) = (counts[0], counts[1..].sum())
+  // If it queued behind Eve's connections, it would get one answer for every three or four of hers.
+  // Otherwise it gets more than they do together.
+  (small, huge) = (counts[..4].max() else 0, counts[4..].sum())
   Log.line("{small} small requests were answered, and {huge} huge ones")
-  if small < huge { panic("small requests wait for the huge ones") }
+  if 3 * small < 2 * huge { panic("small requests wait for the huge ones") }
 
   if exec.stop(server, :term, 10s) is not :exited(0) { panic("the server didn't stop cleanly") }
 }

@@ -12,7 +12,7 @@ fn wide_query(field: Str) -> Text {
 }
 
 fn main() {
-  server = built.start(memory_limit: "256M")
+  server = built.start([exec.Variable { name: "STET_MEMORY", value: "256M" }])
   (operator, gateway) = (built.operator(), built.gateway())
   _ = call(operator, "PUT", "/schemas/api", schema, 201)
   _ = call(operator, "PUT", "/allowances/ann", `{"ceiling":100,"refill_per_hour":0}`, 201)

@@ -7,7 +7,7 @@ import server/verbs { Verbs }
 import ../access { Gateway }
 import ../cost { Branch, Points }
 import ../costliest { Share }
-import ../ledger { Decision, Refusal, Suggestion }
+import ../ledger { Receipt, Refusal, Suggestion }
 import ../query { Query }
 import ../schema { Name }
 import ../state { CallerId, State, database }
@@ -75,25 +75,34 @@ fn quote_for(state: State, query: Query) -> Quote {
   }
 }
 
-// The decision is made inside the change, so that no other request can spend the same points.
+// The charge is made inside the change, so that no other request can spend the same points. A
+// refusal is explained outside it, so the request may have become affordable, and is then retried.
 fn charge(gateway: Gateway, request: Request, caller: CallerId, query: Query) -> Response {
   follow_clock_back(gateway, caller)
-  database.write(request, gateway, (state, tx) => {
-    reply_to(ledger.charge(edit state, caller, tx.new_id(), query, tx.now))
-  })
+  loop {
+    response = database.write(request, gateway, (state, tx) => {
+      receipt = ledger.charge(edit state, caller, tx.new_id(), query, tx.now) else {
+        tx.rollback()  // so that this request may write again
+        return http.empty(429)
+      }
+
+      accept(receipt)
+    })
+
+    if response.status != 429 { return response }
+    now = Clock.now()
+    explained = database.read(request, state => {
+      ledger.refusal(state, caller, query, now).map(refusal => refuse(refusal))
+    })
+
+    return explained else continue
+  }
 }
 
-fn reply_to(decision: Decision) -> Response {
-  claim result.bytes() is some(text) and match decision {
-    :charged(receipt) => result.status == 201 and json.spells(text, receipt)
-    :refused(refusal) => result.status == 429
-      and any body: Refused { json.spells(text, body) and body.tells(refusal) }
-  }
+fn accept(receipt: Receipt) -> Response {
+  claim result.status == 201 and result.bytes() is some(text) and json.spells(text, receipt)
 
-  match decision {
-    :charged(receipt) => http.json_of(201, receipt)
-    :refused(refusal) => refuse(refusal)
-  }
+  http.json_of(201, receipt)
 }
 
 // An allowance refills from when it was last saved, and a refusal saves nothing. So without this,
@@ -127,6 +136,10 @@ spec fn Refused.tells(self, refusal: Refusal) -> Bool {
 }
 
 fn refuse(refusal: Refusal) -> Response {
+  claim result.status == 429
+    and result.bytes() is some(text)
+    and any told: Refused { json.spells(text, told) and told.tells(refusal) }
+
   body = Refused {
     cost: Points.of(refusal.price),
     available: refusal.available,

@@ -1,6 +1,6 @@
 import json
 import tasks
-import server/scenarios { Reply, kill, move_clock, start, stored_rows, wait }
+import server/scenarios { Reply, kill, move_clock, set_disk_fault, start, stored_rows, wait }
 import ../samples { Api, circular_query, orders_query, shop_json, shop_query, tags_query }
 import ../scenes { available, gateway, operator, set_limits, with_server }
 
@@ -260,6 +260,40 @@ test "a refund, a charge and a lower ceiling that arrive together act as if in s
     // She has 40 points. The refund is 50, and the new charge of 45 can only come after it.
     outcome = (replies[0].int_at("refunded"), replies[1].status(), available("ann"))
     expect outcome is (50, 201, 45) | (50, 201, 5) | (10, 201, 5) | (50, 429, 50) | (10, 429, 50)
+  })
+}
+
+test "a request that a refund makes affordable as it's being refused is charged once or not at all" {
+  with_shop(() => {
+    id = open_charge()
+    keyed = gateway().with_header("idempotency-key", "first")
+    path = "/allowances/ann/charges"
+    statuses = simulate(only: [], () => tasks.map_index(2, i => {
+      if i == 0 { keyed.post(path, tags_query(79)).status() } else { settle_tags(id, 9).status() }
+    }))
+
+    expect (statuses[0], statuses[1], available("ann")) is (201, 200, 10) | (429, 200, 90)
+
+    // Either way it's charged just once, and a repeat isn't refused for the points that it spent.
+    for _ in 0..2 {
+      expect keyed.post(path, tags_query(79)).int_at("available") == 10
+    }
+
+    expect keyed.post(path, tags_query(79)).status() == 201
+  })
+}
+
+test "a request that becomes affordable before its refusal is explained is charged instead" {
+  with_shop(() => {
+    // The second one finds the allowance empty, and it's full again once the first has been saved.
+    _ = set_limits("ann", 100, 360_000)
+    set_disk_fault(:slow(2s))
+    statuses = tasks.map_index(2, i => {
+      keyed = gateway().with_header("idempotency-key", "{i}")
+      keyed.post("/allowances/ann/charges", tags_query(99)).status()
+    })
+
+    expect statuses == [201, 201] and stored_rows("charges").size == 2
   })
 }
 

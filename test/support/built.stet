@@ -6,13 +6,13 @@ import web
 const token = "a-token-for-this-script"
 
 // Starts the server, and waits until it says that it's ready.
-pub fn start(memory_limit: Str? = none) -> exec.Child {
+pub fn start(more_env: [exec.Variable] = []) -> exec.Child {
   program = settings.program("PROGRAM") else panic("PROGRAM isn't set")
   var env: List<exec.Variable> = [
     exec.Variable { name: "OPERATOR_TOKENS", value: "olga:{token}" },
     exec.Variable { name: "GATEWAY_TOKENS", value: "edge:another-{token}" },
   ]
-  if memory_limit is some(value) { env.push(exec.Variable { name: "STET_MEMORY", value }) }
+  env.extend(more_env)
 
   options = exec.Start { output: :pipe, error: :inherit, env, overrides: exec.any_environment() }
   :started(server) = exec.start(program, options) else panic("the server didn't start")
