@@ -1,6 +1,7 @@
 // Runs the built server with little memory, and tries to fill it with open charges.
 import exec
-import ./support/built { call, members }
+import json
+import ./support/built { call, members, send }
 
 const schema = `{"fields":{"free":{"cost":0},"paid":{"cost":10}}}`
 const small_query = `{"schema":"api","fields":{"paid":{}}}`
@@ -25,7 +26,25 @@ fn main() {
     _ = call(gateway, "POST", "/allowances/eve/charges", free_query, status)
   }
 
-  _ = call(gateway, "POST", "/allowances/ann/charges", small_query, 201)
+  receipt = json.parse(call(gateway, "POST", "/allowances/ann/charges", small_query, 201))
+
+  // One who pays for every field can fill it. A charge is then refused, and takes nothing.
+  _ = call(operator, "PUT", "/allowances/max", `{"ceiling":100000000,"refill_per_hour":0}`, 201)
+  paid_query = wide_query("paid")
+  var accepted = 0
+  loop {
+    status = send(gateway, "POST", "/allowances/max/charges", paid_query).status
+    if status == 507 { break }
+    if status != 201 { panic("expected 201 or 507, and got {status}") }
+    accepted += 1
+  }
+
+  left = json.parse(call(gateway, "GET", "/allowances/max", "", 200)).at("available").int()
+  if left != 100_000_000 - accepted * wide_fields * 10 { panic("a refused charge took points") }
+
+  // Settling frees memory, so it has to work even now.
+  id = receipt.at("id").text()
+  _ = call(gateway, "POST", "/allowances/ann/charges/{id}/settlement", `{"counts":{}}`, 200)
 
   if exec.stop(server, :term, 10s) is not :exited(0) { panic("the server didn't stop cleanly") }
 }
