@@ -115,7 +115,8 @@ library on trust.
 - Each new charge is taken from its caller's allowance, and an open charge is never edited.
 - No charge is opened for a caller who's at the limit on unpaid fields. Counting those is only tested.
 - Apart from its refill, an allowance gains no more than its own unexpired charges that close in the
-  same change. It loses points only to its own new charges or to a lower ceiling.
+  same change. It loses points only to its own new charges or to a lower ceiling, and its refill is
+  never put off.
 
 It's also proved that no route or job works out a suggestion or a costliest branch while other
 writes wait.

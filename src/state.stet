@@ -157,6 +157,12 @@ pub State is saved_state.Stored {
 
     kept_no_loss = tx.keeps_rule("points only go to charges, or to a lower ceiling", no_lost_points)
     proved require kept_no_loss
+
+    // The rules above only compare balances at this moment.
+    keeps_refilling =
+      allowances.all_changes(before.allowances, (_, _, now) => (now?.as_of else tx.now) <= tx.now)
+    kept_refilling = tx.keeps_rule("a refill is never put off", keeps_refilling)
+    proved require kept_refilling
   }
 }
 

@@ -192,3 +192,11 @@ test "every field of an open charge is either paid for or counted, at any depth"
 
   expect state.unpaid_fields("1") == unpaid and state.unpaid_fields("2") == 0
 }
+
+test "a refill can't be put off by dating a balance ahead" {
+  rule = broken_by(state => {
+    _ = state.allowances.update("ann", ann => { ann = ann.at(now + 1h) })
+  })
+
+  expect rule == "a refill is never put off"
+}
