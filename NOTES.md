@@ -5,10 +5,21 @@
   of smaller page sizes. So no field is ever dropped, and such a refusal has no suggestion.
 - **Should a result that overran its page sizes cost more than its quote?** For now its counts are
   refused, and the caller stays charged the quote.
-- **Should a caller keep what refilled just before the clock was set back?** They should lose nothing,
-  but today they lose the refill since their last charge, settlement or change of limits. A refill is
-  worked out from the clock and not saved, so keeping it would take a clock of the server's own. That
-  would also keep the points that a clock gave while it ran ahead.
+- **Should the server keep a clock of its own?** It goes by the machine's, so setting that back has
+  four effects. A clock that never goes back would end them all, but would have to be saved every few
+  seconds, and would keep the points that the machine's gave while it ran ahead.
+  - A caller loses the refill since their last charge, settlement or change of limits. That's the one
+    exception to rule 8.
+  - If it's then put forward again, a caller who submitted in between is refilled for the whole step.
+  - Open charges last longer by as much as the step, and count towards rule 9 meanwhile.
+  - For a step of under a minute, a balance or a refusal may show less than can be charged.
+- **Is rule 9's limit right?** SPEC.md has none, but without one a caller with no points could fill
+  the memory. At 100,000, one can take about 45 MB. It could be set for each allowance instead.
+- **Should every request cost at least a point?** A request of free fields costs nothing, so nothing
+  limits how often it's sent. Each one is still saved, and its idempotency keys take memory for ten
+  minutes, even if it's settled. For now, an operator avoids that by pricing every top-level field.
+- **May callers' names be in the log?** Every write logs its caller, so that an audit can tell whose
+  allowance it was. If they're e-mail addresses or API keys, the log needs the same care.
 
 ## Rules that must always hold
 1. A quote is never below the actual cost of a result that respects the page sizes.
@@ -29,8 +40,8 @@
 - Every gateway may charge every caller. A caller with no allowance gets 404.
 - A new allowance starts full. A lower ceiling cuts its balance at once, and a higher one adds room
   but no points.
-- Allowances refill while the server is down. A clock that's set back adds no points, and takes none
-  that were saved (see the open question). Refilling goes on from the caller's next request.
+- Allowances refill while the server is down. A clock that's set back takes no points that were
+  saved (see the open question). Refilling goes on from the caller's next attempt at a charge.
 - A charge is settled at the prices that it was quoted, even if its schema has changed or gone.
 - A charge that expires stands in full. Settling one that's expired or already settled gets 404, and
   so does settling one whose allowance was removed, even if the caller has a new one.
@@ -45,8 +56,9 @@
 - A field's or a type's cost is 0 to 1,000,000, and a page size is 1 to 1,000,000. A ceiling, an
   hourly refill and a count are 0 to 1,000,000,000,000. All are whole numbers.
 - A name or a key is 1 to 64 ASCII letters, digits, underscores or hyphens, and an object can't repeat
-  one. A caller's name is 1 to 256 bytes, with no slash.
-- A request may be 32 levels deep and 64 KiB long. Any other body may be 1 MiB.
+  one. A caller's name is 1 to 256 bytes, with no slash or control character, and isn't `.` or `..`.
+- A request may be 32 levels deep and 64 KiB long. Any other body may be 1 MiB. A schema is shown
+  with its empty `fields` written out, so one that's near that size may be too long to send back.
 - A charge's unpaid fields are its number of fields, at every level, less its cost if that's smaller.
   A caller at rule 9's limit gets 429 `too_many_open_charges` for any request, with no suggestion,
   until enough of their charges are settled or expire.

@@ -14,7 +14,7 @@ costliest branch, and suggests page sizes that the caller can afford.
 
 Each of those settings lists `name:token` pairs, with commas between them. It listens on `HOST` and
 `PORT` (127.0.0.1:8080), and keeps its data in the folder `DATA` (data). Set `HOSTS` to its names if
-it's called by any.
+it's called by any. Callers' names appear in its log, so don't name them by a secret.
 
 ## An example
 
@@ -85,7 +85,7 @@ NOTES.md has the limits and the finer rules.
 
 ## What's proved, and what's tested
 
-The proofs start from a request that has been read from its JSON, and the time that the store gives.
+The proofs start from a request that has been read from its JSON, and the time that they're given.
 They cover calls that return, so they don't rule out a 500, and they take the store and the JSON
 library on trust.
 
@@ -95,9 +95,9 @@ library on trust.
 - The quote is never below the actual cost of counts that respect the page sizes.
 - A request is charged if and only if its quote is affordable and its caller is under the limit on
   unpaid fields, and then exactly that. The receipt has the cost, the balance that's left and the
-  expiry that was saved. A refusal changes nothing.
-- A refusal has the cost, the balance, the costliest branch with its paths and costs, and the
-  shortest wait in whole seconds after which refilling pays for the request.
+  expiry that was saved. A refusal takes no points.
+- A refusal has the cost, the balance, the costliest branch with its costs, and the shortest wait in
+  whole seconds after which refilling pays for the request. How its paths are spelled is only tested.
 - A suggested request fits the schema, is quoted at the suggested cost, and fits the allowance as it
   is at that moment. It differs from the original only by smaller page sizes. There's a suggestion
   whenever pages of one record would fit.
@@ -129,4 +129,4 @@ writes wait.
 - That no suggested page could be larger, and which pages are cut first.
 - That a charge is forgotten when it expires and no sooner, and what happens when the clock is set
   back.
-- Requests that arrive together, retries, and surviving crashes and disk faults.
+- Requests that arrive together, retries, a full memory, and surviving crashes and disk faults.
