@@ -1,6 +1,7 @@
 // A data request as a gateway submits it, and how it's matched with its schema.
 part resize, proofs/query, proofs/resize
 
+import format { Flat }
 import json { Json }
 import ./cost { Branch, limited_cost, limited_total }
 import ./problem
@@ -14,8 +15,14 @@ pub data Query is Json { schema: Name, fields: Map<Name, Selection> }
 pub data Selection is Json {
   field: Name? = none,
   page_size: PageSize? = none,
+  marks: Flat<Marks> = Flat(Marks {}),
   fields: Map<Name, Selection>? = none,
 }
+
+// What may be cut from a selection. A mark that's left out is none, and not its default, so that a
+// suggestion has just the marks that were sent.
+pub data Marks { min_page_size: PageSize? = none, optional: Bool? = none }
+pub Marks is Json { null_is_none = false }
 
 const depth_limit = 32
 
@@ -42,9 +49,10 @@ spec fn Selection.fits(
   levels: Int,
 ) -> Bool {
   field = offered.get(@field else key) else return false
+  least = @marks.value.min_page_size
   has_page_size = match field.max_page_size {
-    some(most) => @page_size is some(size) and size <= most
-    none => @page_size is none
+    some(most) => @page_size is some(size) and (least else 1) <= size <= most
+    none => @page_size is none and least is none
   }
 
   if levels < 1 or not has_page_size { return false }
@@ -163,6 +171,7 @@ fn Selection.plan(
   field =
     offered.get(@field else key) else fail problem.at(path, "unknown_field", "isn't in the schema")
   page_size = @page_size_for(field, path)
+  _ = @min_page_size_for(path)
   var branch = Branch { key, fetch_cost: field.cost, record_cost: 0, page_size, children: [] }
 
   type_name = field.record_type else {
@@ -192,5 +201,17 @@ fn Selection.page_size_for(self, field: Field, path: Str) -> PageSize {
     (none, some(_)) =>
       fail problem.at(path, "page_size_needed", "is a list, so it needs a page_size")
     (some(_), none) => fail problem.at(path, "not_a_list", "isn't a list, so it takes no page_size")
+  }
+}
+
+// By now it's known to have a page size if and only if it's a list.
+fn Selection.min_page_size_for(self, path: Str) -> PageSize {
+  match (@marks.value.min_page_size, @page_size) {
+    (none, _) => 1
+    (some(least), some(size)) if least <= size => least
+    (some(_), some(_)) =>
+      fail problem.at(path, "min_over_page_size", "has a min_page_size above its page_size")
+    (some(_), none) =>
+      fail problem.at(path, "not_a_list", "isn't a list, so it takes no min_page_size")
   }
 }

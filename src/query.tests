@@ -40,11 +40,20 @@ test "a query that doesn't fit the schema is refused, with the place" {
     (`{"tags":{"page_size":1001}}`, "page_too_large at tags"),
     (`{"tags":{"page_size":1000}}`, "none"),
     (`{"version":{"page_size":1}}`, "not_a_list at version"),
+    (`{"tags":{"page_size":5,"min_page_size":5,"optional":true}}`, "none"),
+    (`{"tags":{"page_size":5,"min_page_size":6}}`, "min_over_page_size at tags"),
+    (`{"tags":{"min_page_size":1}}`, "page_size_needed at tags"),
+    (`{"version":{"min_page_size":1}}`, "not_a_list at version"),
     (`{"version":{"fields":{"a":{}}}}`, "not_a_record at version"),
     (`{"customers":{"page_size":1,"fields":{"sku":{}}}}`, "unknown_field at customers.sku"),
   ] {
     expect problem_with(shop_query(fields)) == expected
   }
+}
+
+test "a single record takes no least page" {
+  query = circular_query(1).replace(`"customer":{`, `"customer":{"min_page_size":1,`)
+  expect problem_with(query) == "not_a_list at customers.orders.customer"
 }
 
 test "a query may be 32 levels deep" {

@@ -1,0 +1,85 @@
+// Scenes in which a request says what may be cut.
+import server/scenarios { Reply }
+import ../samples { shop_query }
+import ../scenes { available, gateway, operator, set_limits, with_server }
+
+with scenarios
+
+// README.md's shop, with a report, a customer's credit and an order's items.
+const shop_json = """
+  \{"fields": \{
+    "customers": \{"cost": 2, "record_type": "Customer", "max_page_size": 100},
+    "report": \{"cost": 50}},
+  "types": \{
+    "Customer": \{"cost": 1, "fields": \{
+      "name": \{"cost": 0},
+      "credit": \{"cost": 50},
+      "orders": \{"cost": 2, "record_type": "Order", "max_page_size": 100}}},
+    "Order": \{"cost": 1, "fields": \{
+      "items": \{"cost": 2, "record_type": "Item", "max_page_size": 100}}},
+    "Item": \{"cost": 1}}}
+  """
+
+// Ann starts with this many points, which don't refill.
+fn with_points(points: Int, scene: fn()) {
+  with_server(() => {
+    expect operator().put("/schemas/shop", shop_json).status() == 201
+    expect set_limits("ann", points, 0).status() == 201
+    scene()
+  })
+}
+
+const charges = "/allowances/ann/charges"
+
+fn submit(query: Str) -> Reply { gateway().post(charges, query) }
+
+// An invoice export, which is no use without all 10 orders of a customer and all 20 of their items.
+fn export(customers: Int = 100, orders: Int = 10, items: Int = 20) -> Text {
+  item_list = `"items":{"page_size":` + "{items}" + `,"min_page_size":20}`
+  order_list = `"orders":{"page_size":` + "{orders}" + `,"min_page_size":10,"fields":{` + item_list
+  shop_query(`{"customers":{"page_size":` + "{customers}" + `,"fields":{` + order_list + "}}}}}")
+}
+
+fn without_least(query: Str, least: Int) -> Text { query.replace(",\"min_page_size\":{least}", "") }
+
+test "marks change neither a quote nor the charge for an affordable request" {
+  with_points(30_000, () => {
+    marked = export().replace(`"items":{`, `"items":{"optional":true,`)
+    unmarked = without_least(without_least(export(), 10), 20)
+    quote = gateway().post("/quotes", marked)
+    expect quote.int_at("cost") == 23_302
+    expect quote.body == gateway().post("/quotes", unmarked).body
+    expect submit(marked).int_at("cost") == 23_302
+  })
+}
+
+fn problem_with(path: Str, query: Str) -> Text {
+  reply = gateway().post(path, query)
+  expect reply.status() == 422
+  "{reply.text_at("error")} at {reply.text_at("field")}"
+}
+
+test "a mark that makes no sense is refused, and nothing is charged" {
+  with_points(30_000, () => {
+    for path in ["/quotes", charges] {
+      expect problem_with(path, export().replace(`"min_page_size":10`, `"min_page_size":11`))
+        == "min_over_page_size at customers.orders"
+      expect problem_with(path, shop_query(`{"report":{"min_page_size":1}}`))
+        == "not_a_list at report"
+
+      for mark in [
+        `"min_page_size":0`,
+        `"min_page_size":1000001`,
+        `"min_page_size":1.5`,
+        `"min_page_size":null`,
+        `"optional":"yes"`,
+        `"optional":null`,
+      ] {
+        query = shop_query(`{"customers":{"page_size":10,` + mark + "}}")
+        expect gateway().post(path, query).status() == 400
+      }
+    }
+
+    expect available("ann") == 30_000
+  })
+}
