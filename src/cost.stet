@@ -14,21 +14,25 @@ pub type Price = Int where 0 <= it <= priceless
 
 // One field of a request, with the costs that its schema gave it. Each time that it's fetched, it
 // returns up to `page_size` records, and its `children` are fetched once for each of those. A field
-// that isn't a list has a page size of 1, and a plain value has no record cost.
+// that isn't a list has a page size of 1, and a plain value has no record cost. The last two
+// fields say what may be cut, and make no difference to a quote.
 pub data Branch {
   key: Name,
   fetch_cost: UnitCost,
   record_cost: UnitCost,
   page_size: PageSize,
   children: List<Branch>,
-}
+  min_page_size: PageSize = 1,
+  is_optional: Bool = false,
+} where min_page_size <= page_size
 
-// The cost of one fetch, if every page comes back full. Pages larger than `limit` are cut to it.
+// The cost of one fetch, if every page comes back full. Pages larger than `limit` are cut to it, or
+// as near as their least pages allow.
 pub spec fn limited_cost(branch: Branch, limit: PageSize) -> Int {
   claim result >= 0
 
   per_record = branch.record_cost + branch.children.sum(child => limited_cost(child, limit))
-  branch.fetch_cost + min(branch.page_size, limit) * per_record
+  branch.fetch_cost + min(branch.page_size, max(limit, branch.min_page_size)) * per_record
 }
 
 pub spec fn limited_total(branches: [Branch], limit: PageSize) -> Int {
@@ -43,7 +47,8 @@ pub fn price(branch: Branch, limit: PageSize = max_page_size) -> Price {
   claim result == min(limited_cost(branch, limit), priceless)
 
   per_record = branch.record_cost + total_price(branch.children, limit)
-  min(branch.fetch_cost + min(branch.page_size, limit) * per_record, priceless)
+  records = min(branch.page_size, max(limit, branch.min_page_size))
+  min(branch.fetch_cost + records * per_record, priceless)
 }
 
 pub fn total_price(branches: [Branch], limit: PageSize = max_page_size) -> Price {

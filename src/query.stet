@@ -170,9 +170,15 @@ fn Selection.plan(
 
   field =
     offered.get(@field else key) else fail problem.at(path, "unknown_field", "isn't in the schema")
-  page_size = @page_size_for(field, path)
-  _ = @min_page_size_for(path)
-  var branch = Branch { key, fetch_cost: field.cost, record_cost: 0, page_size, children: [] }
+  var branch = Branch {
+    key,
+    fetch_cost: field.cost,
+    record_cost: 0,
+    page_size: @page_size_for(field, path),
+    children: [],
+    min_page_size: @min_page_size_for(path),
+    is_optional: @marks.value.optional else false,
+  }
 
   type_name = field.record_type else {
     if @fields is not none {

@@ -12,13 +12,15 @@ pub spec fn is_shrunk_branch(smaller: Branch, original: Branch) -> Bool {
   smaller.key == original.key
     and smaller.fetch_cost == original.fetch_cost
     and smaller.record_cost == original.record_cost
+    and smaller.min_page_size == original.min_page_size
+    and smaller.is_optional == original.is_optional
     and smaller.page_size <= original.page_size
     and is_shrunk(smaller.children, original.children)
 }
 
 // The largest pages are cut first, down to one limit for them all, so that no list is starved for
 // the sake of another. What's left of the budget then goes to the lists in the order they're
-// written. Returns none only if pages of one record cost too much.
+// written. Returns none only if the least pages cost too much.
 pub fn to_fit(plan: [Branch], budget: Points) -> List<Branch>? {
   claim (result is none) == (limited_total(plan, 1) > budget)
   claim if result is some(smaller) { worst_total(smaller) <= budget and is_shrunk(smaller, plan) }
@@ -83,5 +85,7 @@ fn fill(branch: Branch, limit: PageSize, budget: Points) -> Branch {
     record_cost: branch.record_cost,
     page_size,
     children,
+    min_page_size: branch.min_page_size,
+    is_optional: branch.is_optional,
   }
 }

@@ -41,14 +41,14 @@ fn export(customers: Int = 100, orders: Int = 10, items: Int = 20) -> Text {
 }
 
 fn without_least(query: Str, least: Int) -> Text { query.replace(",\"min_page_size\":{least}", "") }
+fn unmarked(query: Str) -> Text { without_least(without_least(query, 10), 20) }
 
 test "marks change neither a quote nor the charge for an affordable request" {
   with_points(30_000, () => {
     marked = export().replace(`"items":{`, `"items":{"optional":true,`)
-    unmarked = without_least(without_least(export(), 10), 20)
     quote = gateway().post("/quotes", marked)
     expect quote.int_at("cost") == 23_302
-    expect quote.body == gateway().post("/quotes", unmarked).body
+    expect quote.body == gateway().post("/quotes", unmarked(export())).body
     expect submit(marked).int_at("cost") == 23_302
   })
 }
@@ -81,5 +81,36 @@ test "a mark that makes no sense is refused, and nothing is charged" {
     }
 
     expect available("ann") == 30_000
+  })
+}
+
+// Gives Ann a new allowance of this many points.
+fn restart_with(points: Int) {
+  expect operator().delete("/allowances/ann").status() == 204
+  expect set_limits("ann", points, 0).status() == 201
+}
+
+fn suggestion_for(query: Str) -> (Text, Int) {
+  refused = submit(query)
+  (refused.json_at("suggestion.request"), refused.int_at("suggestion.cost"))
+}
+
+test "a suggestion keeps each list at or above its least page, and keeps the marks" {
+  with_points(1_000, () => {
+    expect suggestion_for(export()) == (export(4, 10, 20), 934)
+    expect suggestion_for(without_least(export(), 10)) == (without_least(export(7, 6, 20), 10), 989)
+    expect suggestion_for(unmarked(export())) == (unmarked(export(10, 8, 9)), 992)
+
+    restart_with(235)
+    expect suggestion_for(export()) == (export(1, 10, 20), 235)
+    restart_with(234)
+    expect submit(export()).json_at("suggestion") == "null"
+  })
+}
+
+test "a mark that's sent with its default stays in a suggestion" {
+  with_points(10, () => {
+    query = shop_query(`{"customers":{"page_size":99,"min_page_size":1,"optional":false}}`)
+    expect suggestion_for(query) == (query.replace("99", "8"), 10)
   })
 }
