@@ -26,6 +26,24 @@ pub data Branch {
   is_optional: Bool = false,
 } where min_page_size <= page_size
 
+pub fn Branch.cut_to(self, page_size: PageSize, take children: List<Branch>) -> Branch {
+  Branch {
+    key: @key,
+    fetch_cost: @fetch_cost,
+    record_cost: @record_cost,
+    page_size,
+    children,
+    min_page_size: @min_page_size,
+    is_optional: @is_optional,
+  }
+}
+
+// Whether the two differ at most in their page sizes and their children.
+pub spec fn is_same_field(a: Branch, b: Branch) -> Bool {
+  (a.key, a.fetch_cost, a.record_cost) == (b.key, b.fetch_cost, b.record_cost)
+    and (a.min_page_size, a.is_optional) == (b.min_page_size, b.is_optional)
+}
+
 // The cost of one fetch, if every page comes back full. Pages larger than `limit` are cut to it, or
 // as near as their least pages allow.
 pub spec fn limited_cost(branch: Branch, limit: PageSize) -> Int {

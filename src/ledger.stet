@@ -4,8 +4,8 @@ import json { Json }
 import ./allowance { Allowance, parts_per_point }
 import ./cost { Branch, Points, Price, priceless, worst_total }
 import ./costliest { Share }
-import ./query { Query, resized_query_has_plan }
-import ./schema { Name, max_page_size }
+import ./query { Query, cut_query_has_plan }
+import ./schema { Name }
 import ./shrink
 import ./state { Charge, State, unpaid_field_limit }
 import ./usage { Counted, actual_total, respects_pages }
@@ -54,18 +54,24 @@ spec fn is_shortest_wait(wait_seconds: Int?, held: Allowance, quote: Int) -> Boo
   quote <= held.limits.ceiling and (seconds - 1) * per_second < missing <= seconds * per_second
 }
 
-// Whether this is a smaller request that `budget` pays for, or none if even pages of one cost more.
+// Whether this is a permitted version that `budget` pays for, or none if there's no such version.
 spec fn is_affordable_version(
   suggestion: Suggestion?,
   state: State,
   query: Query,
   budget: Int,
 ) -> Bool {
-  offer = suggestion else return state.limited_quote(query, 1) is some(least) and least > budget
-  offer.request.is_smaller(query)
+  offer = suggestion else return all_versions_cost_over(budget, state, query)
+  offer.request.is_version_of(query)
     and state.quote(offer.request) is some(quote)
     and quote == offer.cost
     and quote <= budget
+}
+
+spec fn all_versions_cost_over(budget: Int, state: State, query: Query) -> Bool {
+  every version: Query {
+    if version.is_version_of(query) and state.quote(version) is some(quote) { quote > budget }
+  }
 }
 
 // Whether the query fits a saved schema, and the caller has an allowance that can open a charge.
@@ -169,17 +175,16 @@ fn suggest(query: Query, plan: [Branch], budget: Points, state: ProofOnly<State>
   proved require state.is_plan_of(query, plan)
   claim is_affordable_version(result, state, query, budget)
 
-  proof state.plan_has_quote(query, plan, 1)
   smaller = try shrink.to_fit(plan, budget)
-  request = query.with_page_sizes(smaller)
-  prove request.is_smaller(query) and state.is_plan_of(request, smaller) by {
+  request = query.cut_to(smaller)
+  prove request.is_version_of(query) and state.is_plan_of(request, smaller) by {
     if state.schemas.row(query.schema) is some(schema) {
-      resized_query_has_plan(request, query, schema, smaller, plan)
+      cut_query_has_plan(request, query, schema, smaller, plan)
     }
   }
 
   // So when the request is submitted, it will be quoted at what this plan costs.
-  proof state.plan_has_quote(request, smaller, max_page_size)
+  proof state.plan_has_quote(request, smaller)
   Suggestion { cost: cost.total_price(smaller), request }
 }
 

@@ -1,12 +1,12 @@
 // A data request as a gateway submits it, and how it's matched with its schema.
-part resize, proofs/query, proofs/resize
+part version, proofs/query, proofs/version
 
 import format { Flat }
 import json { Json }
-import ./cost { Branch, limited_cost, limited_total }
+import ./cost { Branch, worst_cost, worst_total }
 import ./problem
+import ./prune { is_version }
 import ./schema { Field, Name, PageSize, Schema }
-import ./shrink { is_shrunk }
 
 pub data Query is Json { schema: Name, fields: Map<Name, Selection> }
 
@@ -62,7 +62,7 @@ spec fn Selection.fits(
   all_fit(selections, schema, record_type.fields, levels - 1)
 }
 
-// Whether `plan` has each of the query's fields and no others, with its page size and its costs.
+// Whether `plan` has each of the query's fields and no others, with its page size, marks and costs.
 pub spec fn Query.has_plan(self, schema: Schema, plan: [Branch]) -> Bool {
   are_branches_of(plan, @fields, schema, schema.fields)
 }
@@ -87,7 +87,10 @@ spec fn is_branch_of(
   offered: Map<Name, Field>,
 ) -> Bool {
   field = offered.get(selection.field else branch.key) else return false
-  if branch.fetch_cost != field.cost or branch.page_size != (selection.page_size else 1) {
+  if branch.fetch_cost != field.cost
+      or branch.page_size != (selection.page_size else 1)
+      or branch.min_page_size != (selection.marks.value.min_page_size else 1)
+      or branch.is_optional != (selection.marks.value.optional else false) {
     return false
   }
 
@@ -101,9 +104,8 @@ spec fn is_branch_of(
 }
 
 // What a query that fits costs if every page comes back full. This is README.md's formula.
-// Pages larger than `limit` are cut to it.
-pub spec fn Query.full_cost(self, schema: Schema, limit: PageSize) -> Int {
-  full_total(@fields, schema, schema.fields, limit, 32)
+pub spec fn Query.full_cost(self, schema: Schema) -> Int {
+  full_total(@fields, schema, schema.fields, 32)
 }
 
 // `levels` is only there to show that the recursion ends.
@@ -111,13 +113,11 @@ spec fn full_total(
   selections: Map<Name, Selection>,
   schema: Schema,
   offered: Map<Name, Field>,
-  limit: PageSize,
   levels: Int,
 ) -> Int {
   decreases (max(levels, 0), 1)
 
-  selections.entry_list()
-    .sum(entry => entry.value.full_cost(entry.key, schema, offered, limit, levels))
+  selections.entry_list().sum(entry => entry.value.full_cost(entry.key, schema, offered, levels))
 }
 
 spec fn Selection.full_cost(
@@ -125,7 +125,6 @@ spec fn Selection.full_cost(
   key: Name,
   schema: Schema,
   offered: Map<Name, Field>,
-  limit: PageSize,
   levels: Int,
 ) -> Int {
   decreases (max(levels, 0), 0)
@@ -134,9 +133,9 @@ spec fn Selection.full_cost(
   field = offered.get(@field else key) else return 0
   type_name = field.record_type else return field.cost
   record_type = schema.types.get(type_name) else return 0
-  records = min(@page_size else 1, limit)
+  records = @page_size else 1
   selections = @fields else return field.cost + records * record_type.cost
-  below = full_total(selections, schema, record_type.fields, limit, levels - 1)
+  below = full_total(selections, schema, record_type.fields, levels - 1)
   field.cost + records * (record_type.cost + below)
 }
 

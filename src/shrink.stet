@@ -1,32 +1,31 @@
-// Finds smaller page sizes, at which a request fits a budget.
+// Finds the version of a request that fits a budget.
 import ./cost { Branch, Points, limited_cost, limited_total, worst_cost, worst_total }
+import ./prune { is_enough, is_version }
 import ./schema { PageSize, max_page_size }
 
 // Whether the two differ only by `smaller` having smaller pages.
-pub spec fn is_shrunk(smaller: [Branch], original: [Branch]) -> Bool {
+spec fn is_shrunk(smaller: [Branch], original: [Branch]) -> Bool {
   smaller.size == original.size
     and every i in 0..original.size { is_shrunk_branch(smaller[i], original[i]) }
 }
 
-pub spec fn is_shrunk_branch(smaller: Branch, original: Branch) -> Bool {
-  smaller.key == original.key
-    and smaller.fetch_cost == original.fetch_cost
-    and smaller.record_cost == original.record_cost
-    and smaller.min_page_size == original.min_page_size
-    and smaller.is_optional == original.is_optional
+spec fn is_shrunk_branch(smaller: Branch, original: Branch) -> Bool {
+  cost.is_same_field(smaller, original)
     and smaller.page_size <= original.page_size
     and is_shrunk(smaller.children, original.children)
 }
 
-// The largest pages are cut first, down to one limit for them all, so that no list is starved for
-// the sake of another. What's left of the budget then goes to the lists in the order they're
-// written. Returns none only if the least pages cost too much.
+// First chooses the fields to keep. The largest pages are then cut first, down to one limit for
+// them all, so that no list is starved for the sake of another. What's left of the budget goes to
+// the lists in the order they're written. Returns none only if no version is affordable.
 pub fn to_fit(plan: [Branch], budget: Points) -> List<Branch>? {
-  claim (result is none) == (limited_total(plan, 1) > budget)
-  claim if result is some(smaller) { worst_total(smaller) <= budget and is_shrunk(smaller, plan) }
+  claim (result is not none) == is_enough(budget, plan)
+  claim if result is some(smaller) {
+    worst_total(smaller) <= budget and is_version(smaller, plan) and smaller.size > 0
+  }
 
-  if cost.total_price(plan, 1) > budget { return none }
-  share_out(plan, largest_limit(plan, budget), budget)
+  kept = try prune.to_fit(plan, budget)
+  share_out(kept, largest_limit(kept, budget), budget)
 }
 
 fn largest_limit(plan: [Branch], budget: Points) -> PageSize {
@@ -79,13 +78,5 @@ fn fill(branch: Branch, limit: PageSize, budget: Points) -> Branch {
   }
 
   children = share_out(branch.children, limit, for_records / page_size - branch.record_cost)
-  Branch {
-    key: branch.key,
-    fetch_cost: branch.fetch_cost,
-    record_cost: branch.record_cost,
-    page_size,
-    children,
-    min_page_size: branch.min_page_size,
-    is_optional: branch.is_optional,
-  }
+  branch.cut_to(page_size, children)
 }

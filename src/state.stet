@@ -5,10 +5,10 @@ import server/saved_state { Tx }
 import server/store
 import ./access { operator_role }
 import ./allowance { Allowance, parts_per_point }
-import ./cost { Branch, Points, limited_total, total_price, worst_total }
+import ./cost { Branch, Points, total_price, worst_total }
 import ./problem
 import ./query { Query, plan_has_full_cost }
-import ./schema { PageSize, Schema, max_page_size }
+import ./schema { Schema }
 
 // Whoever a gateway makes a request for, under whatever name it knows them by.
 pub type CallerId = Text where 1 <= it.size <= 256
@@ -48,33 +48,31 @@ pub State is store.Tables
 
 pub const database = saved_state.Database<State>.new()
 
-// What the query costs with every page full, or none unless it fits a saved schema. Pages larger
-// than `limit` are cut to it.
-pub spec fn State.limited_quote(self, query: Query, limit: PageSize) -> Int? {
+// What the query costs with every page full, or none unless it fits a saved schema.
+pub spec fn State.quote(self, query: Query) -> Int? {
   schema = try @schemas.row(query.schema)
-  if query.fits(schema) { query.full_cost(schema, limit) } else { none }
+  if query.fits(schema) { query.full_cost(schema) } else { none }
 }
 
-pub spec fn State.quote(self, query: Query) -> Int? { @limited_quote(query, max_page_size) }
-
-// Whether `plan` has just the query's fields and page sizes, with the costs of its saved schema.
+// Whether `plan` has just the query's fields, page sizes and marks, with the costs of its saved
+// schema.
 pub spec fn State.is_plan_of(self, query: Query, plan: [Branch]) -> Bool {
   @schemas.row(query.schema) is some(schema) and query.fits(schema) and query.has_plan(schema, plan)
 }
 
-pub proof fn State.plan_has_quote(self, query: Query, plan: [Branch], limit: PageSize) {
+pub proof fn State.plan_has_quote(self, query: Query, plan: [Branch]) {
   require @is_plan_of(query, plan)
 
-  claim @limited_quote(query, limit) is some(quote) and quote == limited_total(plan, limit)
+  claim @quote(query) is some(quote) and quote == worst_total(plan)
 
-  if @schemas.row(query.schema) is some(schema) { plan_has_full_cost(query, schema, plan, limit) }
+  if @schemas.row(query.schema) is some(schema) { plan_has_full_cost(query, schema, plan) }
 }
 
 pub fn State.plan(self, query: Query) -> List<Branch> {
   claim succeeds == (@quote(query) is not none)
   claim if succeeds { @is_plan_of(query, result) }
   claim if succeeds { @quote(query) == some(worst_total(result)) } by {
-    @plan_has_quote(query, result, max_page_size)
+    @plan_has_quote(query, result)
   }
 
   branches = @schemas.read(query.schema, schema => query.plan(schema))

@@ -114,3 +114,54 @@ test "a mark that's sent with its default stays in a suggestion" {
     expect suggestion_for(query) == (query.replace("99", "8"), 10)
   })
 }
+
+fn customers(page_size: Int, least: Int, fields: Str) -> Text {
+  "\"customers\":\{\"page_size\":{page_size},\"min_page_size\":{least},\"fields\":\{{fields}}}"
+}
+
+fn request(fields: Str) -> Text { shop_query("\{{fields}}") }
+
+const credit = `"credit":{"optional":true}`
+const name = `"name":{"optional":true}`
+const report = `"report":{"optional":true}`
+
+fn optional_orders(page_size: Int) -> Text {
+  `"orders":{"page_size":` + "{page_size}" + `,"optional":true}`
+}
+
+fn optional_customers(page_size: Int) -> Text {
+  `"customers":{"page_size":` + "{page_size}" + `,"min_page_size":5,"optional":true}`
+}
+
+test "an optional field stays if the least pages leave room for it" {
+  with_points(1_000, () => {
+    query = request(`"customers":{"page_size":100,"fields":{` + credit + "}}")
+    expect suggestion_for(query) == (query.replace("100", "19"), 971)
+    expect suggestion_for(request(customers(100, 20, credit)))
+      == (request(customers(100, 20, "")), 102)
+  })
+}
+
+test "optional fields are put back in written order, past any that's too costly" {
+  with_points(100, () => {
+    query = request(customers(10, 10, "{credit},{optional_orders(20)},{name}"))
+    expect suggestion_for(query) == (request(customers(10, 10, "{optional_orders(6)},{name}")), 92)
+    restart_with(520)
+    expect suggestion_for(query) == (request(customers(10, 10, "{credit},{name}")), 512)
+    restart_with(11)
+    expect submit(query).json_at("suggestion") == "null"
+  })
+}
+
+test "a suggestion keeps at least one top-level field" {
+  with_points(6, () => {
+    query = request("{report},{optional_customers(10)}")
+    expect submit(query).json_at("suggestion") == "null"
+    restart_with(49)
+    expect suggestion_for(query) == (request(optional_customers(10)), 12)
+    restart_with(50)
+    expect suggestion_for(query) == (request(report), 50)
+    restart_with(57)
+    expect suggestion_for(query) == (request("{report},{optional_customers(5)}"), 57)
+  })
+}
