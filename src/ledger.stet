@@ -4,6 +4,7 @@ import json { Json }
 import ./allowance { Allowance, parts_per_point }
 import ./cost { Branch, Points, Price, priceless, worst_total }
 import ./costliest { Share }
+import ./prune
 import ./query { Query, cut_query_has_plan }
 import ./schema { Name }
 import ./shrink
@@ -17,9 +18,11 @@ pub data Receipt is Json { id: Text, cost: Points, available: Points, expires_at
 
 pub data Suggestion is Json { cost: Points, request: Query }
 
-// `wait_seconds` is how long until the same request is affordable, or none if it never will be.
+// `least_price` is for the cheapest permitted version. `wait_seconds` is how long until the same
+// request is affordable, or none if it never will be.
 pub data Refusal {
   price: Price,
+  least_price: Price,
   available: Points,
   wait_seconds: Int?,
   costliest_branch: List<Share>,
@@ -139,11 +142,15 @@ pub fn refusal(state: State, caller: Str, query: Query, now: Moment) -> Refusal?
       and refused.available == before.available()
       and is_shortest_wait(refused.wait_seconds, before, quote)
       and is_affordable_version(refused.suggestion, state, query, before.available())
+      and all_versions_cost_over(refused.least_price - 1, state, query)
+      and (refused.suggestion is none) == (refused.least_price > before.available())
   }
 
   claim if succeeds and result is some(refused) {
     any plan: List<Branch> {
-      state.is_plan_of(query, plan) and costliest.is_branch(refused.costliest_branch, plan, "", 1)
+      state.is_plan_of(query, plan)
+        and costliest.is_branch(refused.costliest_branch, plan, "", 1)
+        and prune.is_least_price(refused.least_price, plan)
     }
   }
 
@@ -154,6 +161,7 @@ pub fn refusal(state: State, caller: Str, query: Query, now: Moment) -> Refusal?
 
   Refusal {
     price,
+    least_price: prune.least_price(plan),
     available: allowance.available(),
     wait_seconds: allowance.seconds_until(price),
     costliest_branch: costliest.branch(plan),

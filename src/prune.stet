@@ -35,6 +35,20 @@ pub spec fn is_enough(budget: Int, plan: [Branch]) -> Bool {
   required_total(plan) <= budget and any branch in plan { bare_cost(branch) <= budget }
 }
 
+// The cost of the cheapest version. If any field is required, none costs less than those together.
+pub fn least_price(plan: [Branch]) -> Price {
+  claim is_least_price(result, plan)
+
+  var cheapest: Price = priceless
+  for branch in plan { cheapest = min(cheapest, bare_price(branch)) }
+
+  max(required_price(plan), cheapest)
+}
+
+pub spec fn is_least_price(price: Price, plan: [Branch]) -> Bool {
+  not is_enough(price - 1, plan) and (price == priceless or is_enough(price, plan))
+}
+
 fn bare_price(branch: Branch) -> Price {
   claim result == min(bare_cost(branch), priceless)
 

@@ -119,6 +119,7 @@ data Refused {
   error: Text = "over_allowance",
   message: Text = "the request costs more than the caller's allowance holds",
   cost: Points?,
+  least_cost: Points?,
   available: Points,
   retry_after_seconds: Int?,
   costliest_branch: List<FieldCost>,
@@ -129,6 +130,7 @@ Refused is Json { writes_null = true }
 
 spec fn Refused.tells(self, refusal: Refusal) -> Bool {
   shows_cost(@cost, refusal.price)
+    and shows_cost(@least_cost, refusal.least_price)
     and @available == refusal.available
     and @retry_after_seconds == refusal.wait_seconds
     and shows_branch(@costliest_branch, refusal.costliest_branch)
@@ -142,6 +144,7 @@ fn refuse(refusal: Refusal) -> Response {
 
   body = Refused {
     cost: Points.of(refusal.price),
+    least_cost: Points.of(refusal.least_price),
     available: refusal.available,
     retry_after_seconds: refusal.wait_seconds,
     costliest_branch: field_costs(refusal.costliest_branch),

@@ -74,6 +74,10 @@ test "even the largest allowance can't pay for a request that's too costly to co
     _ = set_limits("ann", 1_000_000_000_000, 0)
     refused = submit(circular_query(15))
     expect refused.status() == 429 and refused.json_at("cost") == "null"
+    expect refused.int_at("least_cost") == 78
+
+    uncuttable = submit(circular_query(15).replace(":100,", `:100,"min_page_size":100,`))
+    expect uncuttable.json_at("least_cost") == "null" and uncuttable.json_at("suggestion") == "null"
   })
 }
 

@@ -108,6 +108,16 @@ test "a suggestion keeps each list at or above its least page, and keeps the mar
   })
 }
 
+fn least_cost(query: Str) -> Int { submit(query).int_at("least_cost") }
+
+test "a refusal gives the cost of the cheapest permitted version" {
+  with_points(1_000, () => {
+    expect least_cost(export()) == 235
+    expect least_cost(without_least(export(), 10)) == 28
+    expect least_cost(unmarked(export())) == 9
+  })
+}
+
 test "a mark that's sent with its default stays in a suggestion" {
   with_points(10, () => {
     query = shop_query(`{"customers":{"page_size":99,"min_page_size":1,"optional":false}}`)
@@ -149,14 +159,14 @@ test "optional fields are put back in written order, past any that's too costly"
     restart_with(520)
     expect suggestion_for(query) == (request(customers(10, 10, "{credit},{name}")), 512)
     restart_with(11)
-    expect submit(query).json_at("suggestion") == "null"
+    expect submit(query).json_at("suggestion") == "null" and least_cost(query) == 12
   })
 }
 
 test "a suggestion keeps at least one top-level field" {
   with_points(6, () => {
     query = request("{report},{optional_customers(10)}")
-    expect submit(query).json_at("suggestion") == "null"
+    expect submit(query).json_at("suggestion") == "null" and least_cost(query) == 7
     restart_with(49)
     expect suggestion_for(query) == (request(optional_customers(10)), 12)
     restart_with(50)
