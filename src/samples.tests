@@ -1,7 +1,8 @@
 // A small shop, and generated schemas and requests, which the tests share.
+import format { Flat }
 import json
 import ./cost { Branch }
-import ./query { Query, Selection }
+import ./query { Marks, Query, Selection }
 import ./schema { Field, Name, RecordType, Schema }
 
 pub const shop_json = """
@@ -86,7 +87,15 @@ pub type Word = a | b | c
 pub type Kind = plain | record(Word) | list(Word)
 pub data FieldDraft { cost: Small, kind: Kind }
 pub data TypeDraft { cost: Small, fields: [FieldDraft; 3] }
-pub data Pick { depth: Depth, key: Word, field: Word?, extra_records: Small }
+
+pub data Pick {
+  depth: Depth,
+  key: Word,
+  field: Word?,
+  extra_records: Small,
+  spare_records: Small?,  // how far its least page is below its page size, if it has that mark
+  optional: Bool?,
+}
 
 // Any schema of three types, which may refer to each other, and a request that fits it.
 pub data Api { fields: [FieldDraft; 3], types: [TypeDraft; 3], first: Pick, more: List<Pick> }
@@ -116,6 +125,13 @@ fn fields_of(drafts: [FieldDraft; 3]) -> Map<Name, Field> {
 }
 
 pub fn Api.query(self) -> Query {
+  unmarked = Api { ..self, first: @first.unmarked(), more: @more.map(pick => pick.unmarked()) }
+  unmarked.marked_query()
+}
+
+fn Pick.unmarked(self) -> Pick { Pick { ..self, spare_records: none, optional: none } }
+
+pub fn Api.marked_query(self) -> Query {
   var fields = Map<Name, Selection>()
   @select(edit fields, @fields, @first, 0)
   for pick in @more { @select(edit fields, @fields, pick, pick.depth) }
@@ -148,8 +164,14 @@ fn Api.select(
   }
 
   is_list = offered[Int(pick.field else pick.key)].kind is :list(_)
+  var marks = Marks { optional: pick.optional }
+  if is_list and pick.spare_records is some(spare) {
+    marks.min_page_size = 1 + max(pick.extra_records - spare, 0)
+  }
+
   _ = siblings.get_or_insert(name_of(pick.key), Selection {
     field: pick.field.map(word => name_of(word)),
     page_size: if is_list { 1 + pick.extra_records } else { none },
+    marks: Flat(marks),
   })
 }
