@@ -77,6 +77,20 @@ spec fn all_versions_cost_over(budget: Int, state: State, query: Query) -> Bool 
   }
 }
 
+// Whether all but its wait is right, for a caller who has `budget`.
+spec fn Refusal.explains(self, state: State, query: Query, budget: Int) -> Bool {
+  @price == min(state.quote(query) else 0, priceless)
+    and @available == budget
+    and is_affordable_version(@suggestion, state, query, budget)
+    and all_versions_cost_over(@least_price - 1, state, query)
+    and (@suggestion is none) == (@least_price > budget)
+    and any plan: List<Branch> {
+      state.is_plan_of(query, plan)
+        and costliest.is_branch(@costliest_branch, plan, "", 1)
+        and prune.is_least_price(@least_price, plan)
+    }
+}
+
 // Whether the query fits a saved schema, and the caller has an allowance that can open a charge.
 spec fn can_submit(state: State, caller: Str, query: Query) -> Bool {
   state.quote(query) is not none
@@ -138,20 +152,8 @@ pub fn refusal(state: State, caller: Str, query: Query, now: Moment) -> Refusal?
   claim if succeeds and held is some(before) { (result is none) == (quote <= before.available()) }
 
   claim if succeeds and held is some(before) and result is some(refused) {
-    refused.price == min(quote, priceless)
-      and refused.available == before.available()
+    refused.explains(state, query, before.available())
       and is_shortest_wait(refused.wait_seconds, before, quote)
-      and is_affordable_version(refused.suggestion, state, query, before.available())
-      and all_versions_cost_over(refused.least_price - 1, state, query)
-      and (refused.suggestion is none) == (refused.least_price > before.available())
-  }
-
-  claim if succeeds and result is some(refused) {
-    any plan: List<Branch> {
-      state.is_plan_of(query, plan)
-        and costliest.is_branch(refused.costliest_branch, plan, "", 1)
-        and prune.is_least_price(refused.least_price, plan)
-    }
   }
 
   plan = state.plan(query)
@@ -167,6 +169,31 @@ pub fn refusal(state: State, caller: Str, query: Query, now: Moment) -> Refusal?
     costliest_branch: costliest.branch(plan),
     suggestion: suggest(query, plan, allowance.available(), proof_only(state)),
   }
+}
+
+// What a fitted charge should take. In a refusal, `wait_seconds` is for the cheapest version.
+pub type Fit = whole | cut(Suggestion) | refused(Refusal)
+
+pub fn fit(state: State, caller: Str, query: Query, now: Moment) -> Fit {
+  spec quote = state.quote(query) else 0
+  spec held = held_by(state, caller, now)
+  claim succeeds == can_submit(state, caller, query)
+  claim if succeeds and held is some(before) { (result is :whole) == (quote <= before.available()) }
+
+  claim if succeeds and held is some(before) and result is :cut(version) {
+    is_affordable_version(version, state, query, before.available())
+  }
+
+  claim if succeeds and held is some(before) and result is :refused(refused) {
+    refused.explains(state, query, before.available())
+      and refused.suggestion is none
+      and is_shortest_wait(refused.wait_seconds, before, refused.least_price)
+  }
+
+  var refused = refusal(state, caller, query, now) else return :whole
+  if refused.suggestion is some(version) { return :cut(version) }
+  refused.wait_seconds = state.allowance_of(caller).at(now).seconds_until(refused.least_price)
+  :refused(refused)
 }
 
 // The limit doesn't depend on the request, so it can't refuse one that was just suggested.

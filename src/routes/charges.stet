@@ -7,7 +7,7 @@ import server/verbs { Verbs }
 import ../access { Gateway }
 import ../cost { Branch, Points }
 import ../costliest { Share }
-import ../ledger { Receipt, Refusal, Suggestion }
+import ../ledger { Fit, Receipt, Refusal, Suggestion }
 import ../query { Query }
 import ../schema { Name }
 import ../state { CallerId, State, database }
@@ -18,6 +18,7 @@ pub fn add_routes(edit router: http.Router<Text>) {
   router.with(http.Options { max_body: 65_536 }, group => {
     group.read("POST /quotes", quote)
     group.write("POST /allowances/:caller/charges", charge)
+    group.write("POST /allowances/:caller/fitted-charges", charge_fitted)
   })
 
   // This has the server's larger limit, since counts can be a few times as long as their query.
@@ -103,6 +104,67 @@ fn accept(receipt: Receipt) -> Response {
   claim result.status == 201 and result.bytes() is some(text) and json.spells(text, receipt)
 
   http.json_of(201, receipt)
+}
+
+// Fitting can be slow, so it's done in a read, and again if its points are gone before the change.
+// Even a refusal goes through a change, which finds out whether a twin with the same idempotency
+// key has just spent those points, and then returns its receipt.
+fn charge_fitted(gateway: Gateway, request: Request, caller: CallerId, query: Query) -> Response {
+  follow_clock_back(gateway, caller)
+  var fit = Fit.whole
+  loop {
+    response = database.write(request, gateway, (state, tx) => {
+      take_fit(edit state, caller, tx.new_id(), query, fit, tx.now) else {
+        tx.rollback()  // so that this request may write again
+        http.empty(429)
+      }
+    })
+
+    if response.status != 429 { return response }
+    if fit is :refused(refusal) { return refuse(refusal) }
+    now = Clock.now()
+
+    // If it can no longer be submitted, the change says why, for the same reason.
+    fit = database.read(request, state => ledger.fit(state, caller, query, now) catch _ { :whole })
+  }
+}
+
+// `request` is the version that the gateway must run, or null if that's the one that it sent.
+data FittedReceipt {
+  id: Text,
+  cost: Points,
+  available: Points,
+  expires_at: Moment,
+  request: Query?,
+}
+
+FittedReceipt is Json { writes_null = true }
+
+// Returns none if the balance or the prices have changed, so that `fit` no longer holds. The change
+// then has to be rolled back.
+fn take_fit(
+  edit state: State,
+  caller: Str,
+  id: Str,
+  query: Query,
+  fit: Fit,
+  now: Moment,
+) -> Response? {
+  match fit {
+    :whole => accept_fitted(try ledger.charge(edit state, caller, id, query, now), none)
+    :cut(version) => {
+      receipt = try ledger.charge(edit state, caller, id, version.request, now)
+      if receipt.cost != version.cost { return none }
+      accept_fitted(receipt, version.request)
+    }
+    :refused(_) => none
+  }
+}
+
+fn accept_fitted(receipt: Receipt, take request: Query?) -> Response {
+  Receipt { id, cost, available, expires_at } = receipt
+  body = FittedReceipt { id, cost, available, expires_at, request }
+  http.json(201, json.encode_deep(body) catch _ { panic("a query's depth is limited") })
 }
 
 // An allowance refills from when it was last saved, and a refusal saves nothing. So without this,

@@ -1,5 +1,6 @@
 // Scenes in which a request says what may be cut.
-import server/scenarios { Reply }
+import tasks
+import server/scenarios { Reply, kill, start, wait }
 import ../samples { shop_query }
 import ../scenes { available, gateway, operator, set_limits, with_server }
 
@@ -30,6 +31,7 @@ fn with_points(points: Int, scene: fn()) {
 }
 
 const charges = "/allowances/ann/charges"
+const fitted_charges = "/allowances/ann/fitted-charges"
 
 fn submit(query: Str) -> Reply { gateway().post(charges, query) }
 
@@ -61,7 +63,7 @@ fn problem_with(path: Str, query: Str) -> Text {
 
 test "a mark that makes no sense is refused, and nothing is charged" {
   with_points(30_000, () => {
-    for path in ["/quotes", charges] {
+    for path in ["/quotes", charges, fitted_charges] {
       expect problem_with(path, export().replace(`"min_page_size":10`, `"min_page_size":11`))
         == "min_over_page_size at customers.orders"
       expect problem_with(path, shop_query(`{"report":{"min_page_size":1}}`))
@@ -173,5 +175,133 @@ test "a suggestion keeps at least one top-level field" {
     expect suggestion_for(query) == (request(report), 50)
     restart_with(57)
     expect suggestion_for(query) == (request("{report},{optional_customers(5)}"), 57)
+  })
+}
+
+fn submit_fitted(query: Str) -> Reply { gateway().post(fitted_charges, query) }
+
+fn submit_with_key(query: Str) -> Reply {
+  gateway().with_header("idempotency-key", "first").post(fitted_charges, query)
+}
+
+fn settle(receipt: Reply, counts: Str) -> Reply {
+  gateway().post("{charges}/{receipt.text_at("id")}/settlement", "\{\"counts\":{counts}}")
+}
+
+test "an affordable request is fitted whole" {
+  with_points(23_302, () => {
+    receipt = submit_fitted(export())
+    expect receipt.status() == 201 and receipt.json_at("request") == "null"
+    expect receipt.int_at("cost") == 23_302 and receipt.int_at("available") == 0
+    expect receipt.text_at("expires_at").starts_with("2027-03-01T09:10")
+  })
+}
+
+test "a fitted charge is for the version in its receipt, which is repeated and settled" {
+  with_points(1_000, () => {
+    receipt = submit_with_key(export())
+    expect receipt.status() == 201 and receipt.json_at("request") == export(4, 10, 20)
+    expect receipt.int_at("cost") == 934 and receipt.int_at("available") == 66
+
+    kill()
+    start([])
+    expect submit_with_key(export()).body == receipt.body and available("ann") == 66
+
+    expect settle(receipt, `{"customers":{"count":5}}`).text_at("error") == "over_page_size"
+    orders = `"orders":{"count":15,"fields":{"items":{"count":100}}}`
+    expect settle(receipt, `{"customers":{"count":2,"fields":{` + orders + "}}}").body
+      == `{"quoted_cost":934,"actual_cost":153,"refunded":781,"available":847}`
+
+    pruned = submit_fitted(request(customers(100, 20, credit)))
+    expect pruned.int_at("cost") == 102
+    counts = `{"customers":{"count":1,"fields":{"credit":{"count":1}}}}`
+    expect settle(pruned, counts).text_at("error") == "not_requested"
+
+    expect operator().delete("/schemas/shop").status() == 204
+    expect submit_with_key(export()).body == receipt.body
+  })
+}
+
+test "a fitted refusal says how long to wait for the cheapest version" {
+  with_points(1_000, () => {
+    _ = set_limits("ann", 1_000, 3_600)
+    expect submit_fitted(export()).int_at("cost") == 934
+    refused = submit_fitted(export())
+    expect refused.status() == 429 and refused.text_at("error") == "over_allowance"
+    expect refused.int_at("cost") == 23_302 and refused.int_at("available") == 66
+    expect refused.int_at("least_cost") == 235 and refused.json_at("suggestion") == "null"
+    expect refused.int_at("retry_after_seconds") == 169 and refused.header("retry-after") == "169"
+    expect submit(export()).body == refused.body.replace(":169", ":null")
+
+    wait(168s)
+    expect submit_fitted(export()).status() == 429
+    wait(1s)
+    expect submit_fitted(export()).int_at("cost") == 235
+
+    _ = set_limits("ann", 200, 3_600)
+    for reply in [submit_fitted(export()), submit(export())] {
+      expect reply.json_at("retry_after_seconds") == "null" and not reply.contains("retry-after")
+    }
+  })
+}
+
+test "fitted charges that arrive together use every point, and none twice" {
+  set_time_limit(5m)
+  with_points(1_000, () => {
+    query = request(`"customers":{"page_size":100,"min_page_size":10}`)
+    replies = simulate(only: [], () => tasks.map_index(20, _ => submit_fitted(query)))
+    outcomes = replies.map(reply => if reply.status() == 201 {
+      "{reply.int_at("cost")} {reply.json_at("request")}"
+    } else {
+      "{reply.status()} {reply.text_at("error")}"
+    })
+
+    expect outcomes.count(outcome => outcome == "102 null") == 9
+    expect outcomes.has("82 " + query.replace("100", "80"))
+    expect outcomes.count(outcome => outcome == "429 over_allowance") == 10
+    expect available("ann") == 0
+  })
+}
+
+test "a fitted charge whose points are taken first is fitted to what's left" {
+  with_points(1_000, () => {
+    replies = simulate(only: [], () => tasks.map_index(2, i => {
+      if i == 0 { submit_fitted(export()) } else { submit(export(1, 10, 20)) }
+    }))
+
+    expect (replies[0].int_at("cost"), replies[1].status(), available("ann")) is (934, 429, 66)
+      | (701, 201, 64)
+  })
+}
+
+test "a fitted charge goes by one set of prices, even if they change meanwhile" {
+  with_points(1_000, () => {
+    cheaper = shop_json.replace(`"Item": {"cost": 1}`, `"Item": {"cost": 0}`)
+    replies = simulate(only: [], () => tasks.map_index(2, i => {
+      if i == 0 { submit_fitted(export()) } else { operator().put("/schemas/shop", cheaper) }
+    }))
+
+    receipt = replies[0]
+    expect (receipt.int_at("request.fields.customers.page_size"), receipt.int_at("cost")) is (
+      4,
+      934,
+    ) | (30, 992)
+  })
+}
+
+test "twins with one key get the same receipt, and not a refusal for the points that it spent" {
+  with_points(1_000, () => {
+    replies = simulate(only: [], () => tasks.map_index(3, _ => submit_with_key(export())))
+    expect replies.all(reply => reply.status() == 201 and reply.body == replies[0].body)
+    expect available("ann") == 66
+  })
+}
+
+test "whatever fails, an acknowledged fitted charge is kept, and a retry isn't charged again" {
+  with_points(1_000, () => {
+    reply = simulate(() => submit_with_key(export()))
+    if reply.end is :status(201) { expect available("ann") == 66 }
+    expect submit_with_key(export()).json_at("request") == export(4, 10, 20)
+    expect available("ann") == 66
   })
 }
