@@ -17,6 +17,8 @@ fn set_up_caller(name: Str) -> Customer {
   id = gateway().post(charges, orders_query(2, 2, 2)).text_at("id")
   _ = gateway().post("{charges}/{id}/settlement", `{"counts":{"customers":{"count":1}}}`)
   _ = gateway().post(charges, orders_query(2, 2, 2))
+  marked = orders_query(50, 2, 2).replace(":50,", `:50,"min_page_size":2,"optional":true,`)
+  _ = gateway().post("/allowances/{name}/fitted-charges", marked)
   Customer {
     people: [operator(), gateway()],
     refused: [

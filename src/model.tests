@@ -16,6 +16,7 @@ type Action =
   | remove(Caller)
   | price_tags(Few)
   | submit(Caller, extra_tags: Some)
+  | fit(Caller, least_tags: Some, extra_tags: Some)
   | settle(Caller, charges_ago: Few, tags: Some)
   | wait(minutes: Some)
   | lose_power
@@ -56,6 +57,7 @@ fn Model.take_action(edit self, action: Action) {
       expect operator().put("/schemas/shop", schema).status() == 200
     }
     :submit(caller, extra_tags) => @submit(caller, 1 + extra_tags)
+    :fit(caller, least, extra_tags) => @fit(caller, 1 + least, 1 + least + extra_tags)
     :settle(caller, charges_ago, tags) => @settle(caller, @charges.size - 1 - charges_ago, tags)
     :wait(minutes) => {
       wait(1m * minutes)
@@ -93,7 +95,36 @@ fn Model.submit(edit self, caller: Caller, tags: Int) {
   expect reply.int_at("cost") == cost and reply.int_at("available") == account.points
 }
 
-fn expect_refusal(reply: Reply, account: Account, cost: Int, tag_cost: Int) {
+fn marked_tags(tags: Int, least: Int) -> Text {
+  tags_query(tags).replace("}}}", ",\"min_page_size\":{least}}}}")
+}
+
+fn Model.fit(edit self, caller: Caller, least: Int, asked: Int) {
+  reply = gateway().post("/allowances/{caller.name}/fitted-charges", marked_tags(asked, least))
+  edit account = @accounts.get(caller) else {
+    expect reply.status() == 404
+    return
+  }
+
+  var tags = asked
+  while tags >= least and 1 + tags * @tag_cost > account.points { tags -= 1 }
+
+  if tags >= least {
+    account.points -= 1 + tags * @tag_cost
+    expect reply.status() == 201 and reply.int_at("cost") == 1 + tags * @tag_cost
+    expect reply.json_at("request") == if tags == asked { "null" } else { marked_tags(tags, least) }
+    id = reply.text_at("id")
+    @charges.push(Paid { id, caller, tags, tag_cost: @tag_cost, minute: @minute })
+  } else {
+    expect_wait(reply, account, 1 + least * @tag_cost)
+    expect reply.int_at("cost") == 1 + asked * @tag_cost and reply.json_at("suggestion") == "null"
+    expect reply.int_at("least_cost") == 1 + least * @tag_cost
+  }
+
+  expect reply.int_at("available") == account.points
+}
+
+fn expect_wait(reply: Reply, account: Account, cost: Int) {
   expect reply.status() == 429
   if cost > account.ceiling or account.per_minute == 0 {
     expect reply.json_at("retry_after_seconds") == "null"
@@ -102,7 +133,11 @@ fn expect_refusal(reply: Reply, account: Account, cost: Int, tag_cost: Int) {
     expect (seconds * account.per_minute).ceil_div(60) == cost - account.points
     expect reply.header("retry-after") == "{seconds}"
   }
+}
 
+fn expect_refusal(reply: Reply, account: Account, cost: Int, tag_cost: Int) {
+  expect_wait(reply, account, cost)
+  expect reply.int_at("least_cost") == 1 + tag_cost
   if 1 + tag_cost > account.points {
     expect reply.json_at("suggestion") == "null"
   } else {

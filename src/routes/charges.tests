@@ -163,7 +163,7 @@ fn without_digits(query: Str) -> List<u8> { query.bytes.filter(byte => not byte.
 test "a request may be 64 KiB long, and counts 1 MiB" {
   with_shop(() => {
     _ = set_limits("ann", 100, 0)
-    for path in ["/quotes", "/allowances/ann/charges"] {
+    for path in ["/quotes", "/allowances/ann/charges", "/allowances/ann/fitted-charges"] {
       expect gateway().post(path, tags_query(1).pad_end(65_537)).status() == 413
     }
 
@@ -379,6 +379,29 @@ test "a caller with 100,000 unpaid fields waits until a charge is settled or exp
   })
 }
 
+fn submit_fitted(query: Str) -> Reply { gateway().post("/allowances/ann/fitted-charges", query) }
+
+test "only the fields that a fitted charge keeps count towards the limit, which applies to it too" {
+  set_time_limit(5m)
+  with_shop(() => {
+    _ = set_limits("ann", 0, 0)
+
+    // None can be paid for but `version`, so these leave 50 unpaid fields, and not 100,000.
+    names = List.filled_by(2_000, i => "\"f{i}\":\{\"field\":\"name\"}").join(",")
+    customers = `"customers":{"page_size":1,"optional":true,"fields":{` + names + "}}"
+    for _ in 0..50 {
+      receipt = submit_fitted(shop_query(`{"version":{},` + customers + "}"))
+      expect receipt.json_at("request") == shop_query(`{"version":{}}`)
+    }
+
+    // Each of these keeps its 2,199 free fields.
+    wide = wide_query(1).replace(`"page_size":1`, `"page_size":1,"optional":true`)
+    for _ in 0..46 { expect submit_fitted(wide).status() == 201 }
+
+    expect submit_fitted(wide).text_at("error") == "too_many_open_charges"
+  })
+}
+
 test "a caller who pays a point a field can have any number open" {
   set_time_limit(5m)
   with_shop(() => {
@@ -399,6 +422,19 @@ test "an empty allowance goes on refilling after a clock that ran ahead is put r
     expect submit(tags_query(29)).int_at("retry_after_seconds") == 30
     wait(30s)
     expect submit(tags_query(29)).status() == 201
+  })
+}
+
+test "a fitted charge also restarts the refill after the clock is put right" {
+  with_shop(() => {
+    move_clock(24h * 365)
+    _ = set_limits("ann", 100, 3_600)
+    expect submit_fitted(tags_query(500)).int_at("available") == 0
+
+    move_clock(24h * -365)
+    expect submit_fitted(tags_query(500)).int_at("retry_after_seconds") == 2
+    wait(30s)
+    expect submit_fitted(tags_query(500)).json_at("request") == tags_query(29)
   })
 }
 
