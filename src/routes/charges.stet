@@ -4,6 +4,7 @@ import server/http { Request, Response }
 import server/jobs
 import server/saved_state { Tx }
 import server/verbs { Verbs }
+import ./turns
 import ../access { Gateway }
 import ../cost { Branch, Points }
 import ../costliest { Share }
@@ -81,14 +82,14 @@ fn quote_for(state: State, query: Query) -> Quote {
 fn charge(gateway: Gateway, request: Request, caller: CallerId, query: Query) -> Response {
   follow_clock_back(gateway, caller)
   loop {
-    response = database.write(request, gateway, (state, tx) => {
+    response = turns.together(caller, () => database.write(request, gateway, (state, tx) => {
       receipt = ledger.charge(edit state, caller, tx.new_id(), query, tx.now) else {
         tx.rollback()  // so that this request may write again
         return http.empty(429)
       }
 
       accept(receipt)
-    })
+    }))
 
     if response.status != 429 { return response }
     now = Clock.now()
@@ -106,27 +107,42 @@ fn accept(receipt: Receipt) -> Response {
   http.json_of(201, receipt)
 }
 
-// Fitting can be slow, so it's done in a read, and again if its points are gone before the change.
-// Even a refusal goes through a change, which finds out whether a twin with the same idempotency
-// key has just spent those points, and then returns its receipt.
+// Fitting can be slow, so it's done in a read, and its points may be gone before the change. A busy
+// caller's other charges could take them every time, so after the first time those have to wait.
 fn charge_fitted(gateway: Gateway, request: Request, caller: CallerId, query: Query) -> Response {
   follow_clock_back(gateway, caller)
-  var fit = Fit.whole
+  var response = turns.together(caller, () => {
+    try_fit(gateway, request, caller, query, :whole)
+      else try_fit(gateway, request, caller, query, current_fit(request, caller, query))
+  })
+
   loop {
-    response = database.write(request, gateway, (state, tx) => {
-      take_fit(edit state, caller, tx.new_id(), query, fit, tx.now) else {
-        tx.rollback()  // so that this request may write again
-        http.empty(429)
-      }
+    if response is some(reply) { return reply }
+    response = turns.alone(caller, () => {
+      try_fit(gateway, request, caller, query, current_fit(request, caller, query))
     })
-
-    if response.status != 429 { return response }
-    if fit is :refused(refusal) { return refuse(refusal) }
-    now = Clock.now()
-
-    // If it can no longer be submitted, the change says why, for the same reason.
-    fit = database.read(request, state => ledger.fit(state, caller, query, now) catch _ { :whole })
   }
+}
+
+fn current_fit(request: Request, caller: Str, query: Query) -> Fit {
+  now = Clock.now()
+
+  // If the query can't be submitted, charging it whole fails in the same way, unless it's a repeat.
+  database.read(request, state => ledger.fit(state, caller, query, now) catch _ { :whole })
+}
+
+// Returns none if the fit no longer holds. Even a refusal goes through a write, since a twin with
+// the same idempotency key may be what spent the points, and its receipt is then the answer.
+fn try_fit(gateway: Gateway, request: Request, caller: Str, query: Query, fit: Fit) -> Response? {
+  response = database.write(request, gateway, (state, tx) => {
+    take_fit(edit state, caller, tx.new_id(), query, fit, tx.now) else {
+      tx.rollback()  // so that this request may write again
+      http.empty(429)
+    }
+  })
+
+  if response.status != 429 { return response }
+  if fit is :refused(refusal) { refuse(refusal) } else { none }
 }
 
 // `request` is the version that the gateway must run, or null if that's the one that it sent.

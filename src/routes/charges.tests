@@ -381,6 +381,29 @@ test "a caller with 100,000 unpaid fields waits until a charge is settled or exp
 
 fn submit_fitted(query: Str) -> Reply { gateway().post("/allowances/ann/fitted-charges", query) }
 
+test "a busy caller's other charges can't keep overtaking a fitted one" {
+  with_shop(() => {
+    // The fitted charge takes every point, so any other charge spoils its fit. Those would go on
+    // until they had spent 600.
+    _ = set_limits("ann", 1_000, 0)
+    set_disk_fault(:slow(10ms))
+    _ = tasks.map_index(4, i => {
+      wait(if i == 0 { 100ms } else { 7ms * i })
+      if i == 0 {
+        expect submit_fitted(tags_query(1_000)).int_at("cost") > 900
+        return
+      }
+
+      for _ in 0..100 {
+        reply = if i == 1 { submit_fitted(tags_query(1)) } else { submit(tags_query(1)) }
+        if reply.status() == 429 { break }
+      }
+    })
+
+    expect available("ann") == 0
+  })
+}
+
 test "only the fields that a fitted charge keeps count towards the limit, which applies to it too" {
   set_time_limit(5m)
   with_shop(() => {
