@@ -25,9 +25,9 @@ fn Model.add(
       parent,
       fetch_cost: field.cost,
       record_cost: record_type?.cost else 0,
-      least: selection.marks.value.min_page_size else 1,
+      least: (selection.min_page_size else none) else 1,
       most: selection.page_size else 1,
-      optional: selection.marks.value.optional else false,
+      optional: (selection.optional else none) else false,
     })
 
     if (selection.fields, record_type) is (some(children), some(of)) {

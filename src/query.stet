@@ -1,7 +1,6 @@
 // A data request as a gateway submits it, and how it's matched with its schema.
 part version, proofs/query, proofs/version
 
-import format { Flat }
 import json { Json }
 import ./cost { Branch, worst_cost, worst_total }
 import ./problem
@@ -15,14 +14,19 @@ pub data Query is Json { schema: Name, fields: Map<Name, Selection> }
 pub data Selection is Json {
   field: Name? = none,
   page_size: PageSize? = none,
-  marks: Flat<Marks> = Flat(Marks {}),
+  min_page_size: PageSize?? = none,
+  optional: Bool?? = none,
   fields: Map<Name, Selection>? = none,
 }
+  // A mark that's left out is none, and not its default, so that a suggestion has just the marks
+  // that were sent. The inner none is a null.
+  where min_page_size is not some(none) and optional is not some(none), "can't have a null mark"
 
-// What may be cut from a selection. A mark that's left out is none, and not its default, so that a
-// suggestion has just the marks that were sent.
-pub data Marks { min_page_size: PageSize? = none, optional: Bool? = none }
-pub Marks is Json { null_is_none = false }
+pub fn Selection.least_page(self) -> PageSize {
+  if @min_page_size is some(some(least)) { least } else { 1 }
+}
+
+pub fn Selection.is_optional(self) -> Bool { @optional is some(some(true)) }
 
 const depth_limit = 32
 
@@ -49,10 +53,9 @@ spec fn Selection.fits(
   levels: Int,
 ) -> Bool {
   field = offered.get(@field else key) else return false
-  least = @marks.value.min_page_size
   has_page_size = match field.max_page_size {
-    some(most) => @page_size is some(size) and (least else 1) <= size <= most
-    none => @page_size is none and least is none
+    some(most) => @page_size is some(size) and @least_page() <= size <= most
+    none => @page_size is none and @min_page_size is none
   }
 
   if levels < 1 or not has_page_size { return false }
@@ -89,8 +92,8 @@ spec fn is_branch_of(
   field = offered.get(selection.field else branch.key) else return false
   if branch.fetch_cost != field.cost
       or branch.page_size != (selection.page_size else 1)
-      or branch.min_page_size != (selection.marks.value.min_page_size else 1)
-      or branch.is_optional != (selection.marks.value.optional else false) {
+      or branch.min_page_size != selection.least_page()
+      or branch.is_optional != selection.is_optional() {
     return false
   }
 
@@ -176,7 +179,7 @@ fn Selection.plan(
     page_size: @page_size_for(field, path),
     children: [],
     min_page_size: @min_page_size_for(path),
-    is_optional: @marks.value.optional else false,
+    is_optional: @is_optional(),
   }
 
   type_name = field.record_type else {
@@ -211,12 +214,12 @@ fn Selection.page_size_for(self, field: Field, path: Str) -> PageSize {
 
 // By now it's known to have a page size if and only if it's a list.
 fn Selection.min_page_size_for(self, path: Str) -> PageSize {
-  match (@marks.value.min_page_size, @page_size) {
-    (none, _) => 1
-    (some(least), some(size)) if least <= size => least
-    (some(_), some(_)) =>
-      fail problem.at(path, "min_over_page_size", "has a min_page_size above its page_size")
-    (some(_), none) =>
-      fail problem.at(path, "not_a_list", "isn't a list, so it takes no min_page_size")
+  if @min_page_size is none { return 1 }
+  page_size = @page_size
+    else fail problem.at(path, "not_a_list", "isn't a list, so it takes no min_page_size")
+  if @least_page() > page_size {
+    fail problem.at(path, "min_over_page_size", "has a min_page_size above its page_size")
   }
+
+  @least_page()
 }

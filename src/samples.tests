@@ -1,9 +1,8 @@
 // A small shop, and generated schemas and requests, which the tests share.
-import format { Flat }
 import json
 import ./cost { Branch }
-import ./query { Marks, Query, Selection }
-import ./schema { Field, Name, RecordType, Schema }
+import ./query { Query, Selection }
+import ./schema { Field, Name, PageSize, RecordType, Schema }
 
 pub const shop_json = """
   \{"fields": \{
@@ -164,14 +163,11 @@ fn Api.select(
   }
 
   is_list = offered[Int(pick.field else pick.key)].kind is :list(_)
-  var marks = Marks { optional: pick.optional }
-  if is_list and pick.spare_records is some(spare) {
-    marks.min_page_size = 1 + max(pick.extra_records - spare, 0)
-  }
-
+  least = pick.spare_records.map(spare => PageSize.of(1 + max(pick.extra_records - spare, 0)))
   _ = siblings.get_or_insert(name_of(pick.key), Selection {
     field: pick.field.map(word => name_of(word)),
     page_size: if is_list { 1 + pick.extra_records } else { none },
-    marks: Flat(marks),
+    min_page_size: if is_list { least } else { none },
+    optional: pick.optional.map(optional => some(optional)),
   })
 }

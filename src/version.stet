@@ -16,7 +16,7 @@ spec fn are_versions(
 ) -> Bool {
   last = original.last() else return version.is_empty()
   earlier = original[..original.size - 1]
-  if last.value.marks.value.optional == true and are_versions(version, earlier) { return true }
+  if last.value.is_optional() and are_versions(version, earlier) { return true }
   version.last() is some(kept)
     and kept.key == last.key
     and kept.value.is_version_of(last.value)
@@ -25,9 +25,9 @@ spec fn are_versions(
 
 spec fn Selection.is_version_of(self, original: Selection) -> Bool {
   @field == original.field
-    and @marks == original.marks
+    and (@min_page_size, @optional) == (original.min_page_size, original.optional)
     and (@page_size is none) == (original.page_size is none)
-    and (@marks.value.min_page_size else 1) <= (@page_size else 1) <= (original.page_size else 1)
+    and @least_page() <= (@page_size else 1) <= (original.page_size else 1)
     and match (@fields, original.fields) {
       (some(kept), some(children)) => are_versions(kept.entry_list(), children.entry_list())
       (none, none) => true
@@ -55,7 +55,8 @@ fn Selection.cut_to(self, branch: Branch) -> Selection {
   Selection {
     field: @field,
     page_size: if @page_size is none { none } else { branch.page_size },
-    marks: @marks,
+    min_page_size: @min_page_size,
+    optional: @optional,
     fields: if @fields is some(children) { cut_all(children, branch.children) } else { none },
   }
 }
@@ -82,7 +83,7 @@ spec fn are_cut(
 
 spec fn Selection.is_cut(self, original: Selection, branch: Branch) -> Bool {
   @field == original.field
-    and @marks == original.marks
+    and (@min_page_size, @optional) == (original.min_page_size, original.optional)
     and @page_size == (if original.page_size is none { none } else { some(branch.page_size) })
     and match (@fields, original.fields) {
       (some(cut), some(children)) => are_cut(cut, children, branch.children)
