@@ -75,27 +75,27 @@ pub fn to_fit(plan: [Branch], budget: Points) -> List<Branch>? {
     limited_total(kept, 1) <= budget and is_version(kept, plan) and kept.size > 0
   }
 
-  if required_price(plan) > budget { return none }
-  kept = keep_affordable(plan, budget)
+  var spare: Points = try Points.of(budget - required_price(plan))
+  kept = keep_affordable(plan, edit spare)
   if kept.is_empty() { none } else { kept }
 }
 
-// Sets aside what the required branches cost, and lets each branch in turn use what's spare.
-fn keep_affordable(branches: [Branch], budget: Points) -> List<Branch> {
-  proved require required_total(branches) <= budget
-  claim limited_total(result, 1) <= budget and is_version(result, branches)
-  claim (result.size > 0) == is_enough(budget, branches)
+// The required fields are already paid for. Each optional one is kept if `spare` pays for it.
+fn keep_affordable(branches: [Branch], edit spare: Points) -> List<Branch> {
+  claim limited_total(result, 1) + spare == required_total(branches) + old spare
+  claim spare <= old spare and is_version(result, branches)
+  claim result.is_empty()
+    == every branch in branches { branch.is_optional and bare_cost(branch) > old spare }
 
-  var kept = List<Branch>(), spare = budget - required_price(branches)
+  var kept = List<Branch>()
   for branch in branches {
-    bare = bare_price(branch)
-    share = spare + if branch.is_optional { 0 } else { bare }
-    if bare > share { continue }
+    if branch.is_optional { spare = Points.of(spare - bare_price(branch)) else continue }
 
-    per_record = (share - branch.fetch_cost) / branch.min_page_size - branch.record_cost
-    pruned = branch.cut_to(branch.page_size, keep_affordable(branch.children, per_record))
-    spare = share - cost.price(pruned, 1)
-    kept.push(pruned)
+    // What's kept below it is paid for once for each record.
+    per_record = spare / branch.min_page_size
+    var left: Points = per_record
+    kept.push(branch.cut_to(branch.page_size, keep_affordable(branch.children, edit left)))
+    spare -= (per_record - left) * branch.min_page_size
   }
 
   kept
