@@ -8,7 +8,7 @@ import ./prune
 import ./query { Query, cut_query_has_plan }
 import ./schema { Name }
 import ./shrink
-import ./state { Charge, State, unpaid_field_limit }
+import ./state { Charge, Repeat, State, unpaid_field_limit }
 import ./usage { Counted, actual_total, respects_pages }
 
 // After this, a charge stands in full. The request may have run, so nothing is refunded.
@@ -99,8 +99,15 @@ spec fn can_submit(state: State, caller: Str, query: Query) -> Bool {
 }
 
 // Returns none if the caller can't afford the query, and `refusal` then says why. `id` has to be
-// new.
-pub fn charge(edit state: State, caller: Str, id: Str, query: Query, now: Moment) -> Receipt? {
+// new. With a `repeat_key`, `repeat` can find the charge again.
+pub fn charge(
+  edit state: State,
+  caller: Str,
+  id: Str,
+  query: Query,
+  now: Moment,
+  repeat_key: Str? = none,
+) -> Receipt? {
   spec quote = (old state).quote(query) else 0
   spec held = held_by(old state, caller, now)
   claim succeeds == can_submit(old state, caller, query)
@@ -139,9 +146,30 @@ pub fn charge(edit state: State, caller: Str, id: Str, query: Query, now: Moment
     cost: price,
     plan,
     expires_at,
+    repeat: repeat_key.map(key => Repeat { key, available: allowance.available() }),
   })
 
   Receipt { id, cost: price, available: allowance.available(), expires_at }
+}
+
+// Returns the receipt of the open charge that has this key, and the version of `query` that it's
+// for. The charge has to have been cut from that query.
+pub fn repeat(state: State, repeat_key: Text, query: Query, now: Moment) -> (Receipt, Query)? {
+  for row in state.charges.all_with_key(it => it.repeat_key, repeat_key) {
+    ((_, id), open) = (row.key(), row.value())
+    if now < open.expires_at and open.repeat is some(kept) {
+      receipt = Receipt {
+        id,
+        cost: open.cost,
+        available: kept.available,
+        expires_at: open.expires_at,
+      }
+
+      return (receipt, query.cut_to(open.plan))
+    }
+  }
+
+  none
 }
 
 // Explains why the caller can't afford the query, or returns none if they can.

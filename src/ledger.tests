@@ -139,3 +139,15 @@ test "on any schema, with any marks, a refusal has the model's suggestion and le
       == json.encode_deep(Suggestion { cost: model.total(pages), request })
   }
 }
+
+test "a cut request's receipt can be written again from its charge, until that expires" (api: Api) {
+  (query, now) = (api.marked_query(), Moment.epoch())
+  var state = state_with(api.schema(), cost.total_price(query.plan(api.schema())) / 2)
+  :cut(version) = fit(state, "ann", query, now) else return
+  receipt = charge(edit state, "ann", "id", version.request, now, "edge:key") else panic("it fits")
+
+  (repeated, request) = repeat(state, "edge:key", query, now + 599s) else panic("it's open")
+  expect repeated == receipt and json.encode_deep(request) == json.encode_deep(version.request)
+  expect repeat(state, "other:key", query, now) is none
+  expect repeat(state, "edge:key", query, now + 10m) is none
+}

@@ -14,8 +14,17 @@ import ./schema { Schema }
 pub type CallerId = Text where 1 <= it.size <= 256
 
 // A charge that hasn't been settled. It keeps its plan, so a later change of prices can't alter it.
-pub data Charge { allowance_id: Text, cost: Points, plan: List<Branch>, expires_at: Moment }
-  where cost == total_price(plan)
+pub data Charge {
+  allowance_id: Text,
+  cost: Points,
+  plan: List<Branch>,
+  expires_at: Moment,
+  repeat: Repeat? = none,
+} where cost == total_price(plan)
+
+// What else it takes to write a cut request's receipt again. `key` is its gateway's name, a colon
+// and its idempotency key.
+pub data Repeat { key: Text, available: Points }
 
 // A plan takes memory for each of its fields. An allowance limits those that cost a point apiece,
 // and this is how many more the charge has.
@@ -27,6 +36,7 @@ pub const unpaid_field_limit = 100_000
 pub data ChargeIndexes {
   expiry: store.Due,
   unpaid_fields: store.Index<Text>,  // by allowance id
+  repeat_key: store.Index<Text>,
 }
 
 pub ChargeIndexes is store.Indexes<(Text, Text), Charge> {
@@ -34,6 +44,7 @@ pub ChargeIndexes is store.Indexes<(Text, Text), Charge> {
     @expiry.add(charge.expires_at)
     unpaid = charge.unpaid_fields()
     if unpaid > 0 { @unpaid_fields.add_amount(charge.allowance_id, unpaid) }
+    if charge.repeat is some(repeat) { @repeat_key.add(repeat.key) }
   }
 }
 

@@ -1,6 +1,7 @@
 // Runs the built server with little memory, and tries to fill it with open charges.
 import exec
 import json
+import web
 import ./support/built { call, members, send }
 
 const schema = `{"fields":{"free":{"cost":0},"paid":{"cost":10}}}`
@@ -10,6 +11,19 @@ const wide_fields = 2_600
 // Its plan takes about 230 KB.
 fn wide_query(field: Str) -> Text {
   `{"schema":"api","fields":{` + members(wide_fields, "\{\"field\":\"{field}\"}") + "}}"
+}
+
+// Fay can't pay for the optional field, so her receipt has the rest. That's too long for the store
+// to keep once memory is half full.
+fn check_repeated_receipt(gateway: web.Client, key: Str) {
+  free = members(200, `{"field":"free"}`)
+  query: Text = `{"schema":"api","fields":{"paid":{"optional":true},` + free + "}}"
+  first = send(gateway, "POST", "/allowances/fay/fitted-charges", query, [("idempotency-key", key)])
+  if first.status == 507 { return }
+  again = send(gateway, "POST", "/allowances/fay/fitted-charges", query, [("idempotency-key", key)])
+  if (first.status, again.status) != (201, 201) or again.body != first.body {
+    panic("a repeat got {again.status}, and not the first receipt")
+  }
 }
 
 fn main() {
@@ -30,6 +44,7 @@ fn main() {
 
   // One who pays for every field can fill it. A charge is then refused, and takes nothing.
   _ = call(operator, "PUT", "/allowances/max", `{"ceiling":100000000,"refill_per_hour":0}`, 201)
+  _ = call(operator, "PUT", "/allowances/fay", `{"ceiling":9,"refill_per_hour":0}`, 201)
   paid_query = wide_query("paid")
   var accepted = 0
   loop {
@@ -37,6 +52,7 @@ fn main() {
     if status == 507 { break }
     if status != 201 { panic("expected 201 or 507, and got {status}") }
     accepted += 1
+    if accepted % 10 == 0 { check_repeated_receipt(gateway, "key-{accepted}") }
   }
 
   left = json.parse(call(gateway, "GET", "/allowances/max", "", 200)).at("available").int()

@@ -1,4 +1,5 @@
 // The routes by which gateways have requests priced, charged and settled.
+import error
 import json { Json }
 import server/http { Request, Response }
 import server/jobs
@@ -134,12 +135,21 @@ fn current_fit(request: Request, caller: Str, query: Query) -> Fit {
 // Returns none if the fit no longer holds. Even a refusal goes through a write, since a twin with
 // the same idempotency key may be what spent the points, and its receipt is then the answer.
 fn try_fit(gateway: Gateway, request: Request, caller: Str, query: Query, fit: Fit) -> Response? {
+  repeat_key = request.header("idempotency-key").map(key => "{gateway.id}:{key}")
   response = database.write(request, gateway, (state, tx) => {
-    take_fit(edit state, caller, tx.new_id(), query, fit, tx.now) else {
+    take_fit(edit state, caller, tx.new_id(), query, fit, tx.now, repeat_key) else {
       tx.rollback()  // so that this request may write again
       http.empty(429)
     }
-  })
+  }) catch error.Error(e) {
+    // The store doesn't keep a long response if memory is half full. But a gateway can't run what
+    // it has paid for without the receipt, so that's written again from the open charge.
+    if e.code != "already_done" { fail e }
+    (key, now) = (repeat_key else fail e, Clock.now())
+    found = database.read(request, state => ledger.repeat(state, key, query, now))
+    (receipt, version) = found else fail e
+    accept_fitted(receipt, version).as_repeat()
+  }
 
   if response.status != 429 { return response }
   if fit is :refused(refusal) { refuse(refusal) } else { none }
@@ -165,11 +175,12 @@ fn take_fit(
   query: Query,
   fit: Fit,
   now: Moment,
+  repeat_key: Str?,
 ) -> Response? {
   match fit {
     :whole => accept_fitted(try ledger.charge(edit state, caller, id, query, now), none)
     :cut(version) => {
-      receipt = try ledger.charge(edit state, caller, id, version.request, now)
+      receipt = try ledger.charge(edit state, caller, id, version.request, now, repeat_key)
       if receipt.cost != version.cost { return none }
       accept_fitted(receipt, version.request)
     }

@@ -28,8 +28,14 @@ fn client(secret: Str) -> web.Client {
   web.Client { site: web.site(url), auth: web.bearer_from_secret(secret, url) }
 }
 
-pub fn send(api: web.Client, method: Str, path: Url, body: Str) -> web.Response {
-  sent = api.send(path, web.Request { method, body: :bytes("application/json", body) })
+pub fn send(
+  api: web.Client,
+  method: Str,
+  path: Url,
+  body: Str,
+  headers: [(Str, Str)] = [],
+) -> web.Response {
+  sent = api.send(path, web.Request { method, headers, body: :bytes("application/json", body) })
   :response(response) = sent else panic("there was no response")
   response
 }
