@@ -1,4 +1,5 @@
-// Checks that a caller whose huge requests are refused doesn't hold up everyone else's writes.
+// Checks that a caller whose huge requests are refused or fitted doesn't hold up everyone else's
+// writes.
 import exec
 import tasks
 import ./support/built { call, members }
@@ -18,15 +19,34 @@ fn query(lists: Size, free_fields: Size) -> Text {
 }
 
 // Submits the query until the deadline, and returns how many times it was refused.
-fn refusals(caller: Str, body: Str, deadline: MonotonicTime) -> Int {
+fn refusals(path: Url, body: Str, deadline: MonotonicTime) -> Int {
   gateway = built.gateway()
   var count = 0
   while Clock.monotonic() < deadline {
-    _ = call(gateway, "POST", "/allowances/{caller}/charges", body, 429)
+    _ = call(gateway, "POST", path, body, 429)
     count += 1
   }
 
   count
+}
+
+// Compares how fast Ann is answered with how fast Eve is, on this path.
+fn check_beside(eves_path: Url) {
+  // Ann's requests are refused too, so they wait their turn to write but never wait for the disk.
+  deadline = Clock.monotonic() + 3s
+  counts = tasks.map_index(8, i => {
+    if i < 4 {
+      refusals("/allowances/ann/charges", query(1, 1), deadline)
+    } else {
+      refusals(eves_path, query(31, 5_500), deadline)
+    }
+  })
+
+  // If it queued behind Eve's connections, it would get one answer for every three or four of hers.
+  // Otherwise it gets more than they do together.
+  (small, huge) = (counts[..4].max() else 0, counts[4..].sum())
+  Log.line("{small} small requests were answered, and {huge} huge ones")
+  if 3 * small < 2 * huge { panic("small requests wait for the huge ones") }
 }
 
 fn main() {
@@ -39,21 +59,11 @@ fn main() {
     _ = call(operator, "PUT", "/allowances/{caller}", `{"ceiling":100,"refill_per_hour":0}`, 201)
   }
 
-  // Ann's requests are refused too, so they wait their turn to write but never wait for the disk.
-  deadline = Clock.monotonic() + 3s
-  counts = tasks.map_index(8, i => {
-    if i < 4 {
-      refusals("ann", query(1, 1), deadline)
-    } else {
-      refusals("eve", query(31, 5_500), deadline)
-    }
-  })
+  check_beside("/allowances/eve/charges")
 
-  // If it queued behind Eve's connections, it would get one answer for every three or four of hers.
-  // Otherwise it gets more than they do together.
-  (small, huge) = (counts[..4].max() else 0, counts[4..].sum())
-  Log.line("{small} small requests were answered, and {huge} huge ones")
-  if 3 * small < 2 * huge { panic("small requests wait for the huge ones") }
+  // Nothing fits an empty allowance, so these don't make Ann wait for the disk either.
+  _ = call(operator, "PUT", "/allowances/eve", `{"ceiling":0,"refill_per_hour":0}`, 200)
+  check_beside("/allowances/eve/fitted-charges")
 
   if exec.stop(server, :term, 10s) is not :exited(0) { panic("the server didn't stop cleanly") }
 }

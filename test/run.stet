@@ -5,6 +5,7 @@ import ./support/built { call, members, start }
 
 data Priced is Json { cost: Int }
 data Receipt is Json { id: Text, cost: Int, available: Int }
+data FittedReceipt is Json { cost: Int, request: json.RawJson }
 data Suggestion is Json { cost: Int, request: json.RawJson }
 data Refusal is Json { available: Int, suggestion: Suggestion }
 data Settlement is Json { actual_cost: Int, available: Int }
@@ -21,9 +22,14 @@ fn largest_schema() -> Text {
     + "}}}}"
 }
 
-// Puts 2,300 leaves below 31 levels, which makes a query of just under 64 KiB.
-fn deep_and_wide(level: Str, leaf: Str) -> Text {
-  "\{" + "\"f0\":\{{level},\"fields\":\{".repeat(31) + members(2_300, leaf) + "}}".repeat(31) + "}"
+// Puts leaves below 31 levels. With 2,300 unmarked ones, a query is just under 64 KiB.
+fn deep_and_wide(level: Str, leaf: Str, leaves: Size = 2_300) -> Text {
+  "\{" + "\"f0\":\{{level},\"fields\":\{".repeat(31) + members(leaves, leaf) + "}}".repeat(31) + "}"
+}
+
+fn marked_query(page_size: Int, leaves: Size) -> Text {
+  leaf: Text = "\{\"page_size\":{page_size},\"min_page_size\":999,\"optional\":true}"
+  `{"schema":"graph","fields":` + deep_and_wide(`"page_size":1`, leaf, leaves) + "}"
 }
 
 fn main() {
@@ -53,6 +59,15 @@ fn main() {
   actual_cost = 31 * 2 + 2_300 * 10
   if settled != (Settlement { actual_cost, available: ceiling - actual_cost }) {
     panic("the refund is wrong")
+  }
+
+  // There's room for 500 of the 1,000 optional leaves, at their least pages.
+  points = 31 * 2 + 500 * 1_000
+  _ = call(api, "PUT", "/allowances/bo", "\{\"ceiling\":{points},\"refill_per_hour\":0}", 201)
+  fitted =
+    api.post_json<FittedReceipt>("/allowances/bo/fitted-charges", marked_query(99_999, 1_000))
+  if fitted.cost != points or fitted.request.text() != marked_query(999, 500) {
+    panic("the fitted version is wrong")
   }
 
   if exec.stop(server, :term, 10s) is not :exited(0) { panic("the server didn't stop cleanly") }
