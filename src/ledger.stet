@@ -5,7 +5,7 @@ import ./allowance { Allowance, parts_per_point }
 import ./cost { Branch, Points, Price, priceless, worst_total }
 import ./costliest { Share }
 import ./prune
-import ./query { Query, cut_query_has_plan }
+import ./query { Query, cut_query_has_plan, version_cost_is_enough }
 import ./schema { Name }
 import ./shrink
 import ./state { Charge, Repeat, State, unpaid_field_limit }
@@ -189,9 +189,11 @@ pub fn refusal(state: State, caller: Str, query: Query, now: Moment) -> Refusal?
   price = cost.total_price(plan)
   if price <= allowance.available() { return none }
 
+  least_price = prune.least_price(plan)
+  proof too_little_for_any_version(least_price - 1, state, query, plan)
   Refusal {
     price,
-    least_price: prune.least_price(plan),
+    least_price,
     available: allowance.available(),
     wait_seconds: allowance.seconds_until(price),
     costliest_branch: costliest.branch(plan),
@@ -237,7 +239,9 @@ fn allowance_to_charge(state: State, caller: Str, now: Moment) -> Allowance {
 fn suggest(query: Query, plan: [Branch], budget: Points, state: ProofOnly<State>) -> Suggestion? {
   proved require state.is_plan_of(query, plan)
   claim is_affordable_version(result, state, query, budget)
+  claim (result is not none) == prune.is_enough(budget, plan)
 
+  proof too_little_for_any_version(budget, state, query, plan)
   smaller = try shrink.to_fit(plan, budget)
   request = query.cut_to(smaller)
   prove request.is_version_of(query) and state.is_plan_of(request, smaller) by {
@@ -249,6 +253,20 @@ fn suggest(query: Query, plan: [Branch], budget: Points, state: ProofOnly<State>
   // So when the request is submitted, it will be quoted at what this plan costs.
   proof state.plan_has_quote(request, smaller)
   Suggestion { cost: cost.total_price(smaller), request }
+}
+
+proof fn too_little_for_any_version(budget: Int, state: State, query: Query, plan: [Branch]) {
+  require state.is_plan_of(query, plan)
+
+  claim prune.is_enough(budget, plan) or all_versions_cost_over(budget, state, query)
+
+  if state.schemas.row(query.schema) is some(schema) {
+    prove every version: Query {
+      if version.is_version_of(query) { prune.is_enough(version.full_cost(schema), plan) }
+    } by {
+      version_cost_is_enough(version, query, schema, plan)
+    }
+  }
 }
 
 // `refunded` is the difference between the two costs, or as much of it as fits under the ceiling.

@@ -1,10 +1,10 @@
 // A data request as a gateway submits it, and how it's matched with its schema.
-part version, proofs/query, proofs/version
+part version, proofs/least, proofs/query, proofs/version
 
 import json { Json }
 import ./cost { Branch, worst_cost, worst_total }
 import ./problem
-import ./prune { is_version }
+import ./prune { bare_cost, is_enough, is_version, required_total }
 import ./schema { Field, Name, PageSize, Schema }
 
 pub data Query is Json { schema: Name, fields: Map<Name, Selection> }

@@ -1,4 +1,6 @@
 // Finds the version of a request that fits a budget.
+part proofs/shrink
+
 import ./cost { Branch, Points, limited_cost, limited_total, worst_cost, worst_total }
 import ./prune { is_enough, is_version }
 import ./schema { PageSize, max_page_size }
@@ -25,7 +27,9 @@ pub fn to_fit(plan: [Branch], budget: Points) -> List<Branch>? {
   }
 
   kept = try prune.to_fit(plan, budget)
-  share_out(kept, largest_limit(kept, budget), budget)
+  smaller = share_out(kept, largest_limit(kept, budget), budget)
+  proof shrunk_is_version(smaller, kept, plan)
+  smaller
 }
 
 fn largest_limit(plan: [Branch], budget: Points) -> PageSize {

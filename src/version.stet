@@ -6,30 +6,38 @@ part of query
 pub spec fn Query.is_version_of(self, original: Query) -> Bool {
   @schema == original.schema
     and @fields.size > 0
-    and are_versions(@fields.entry_list(), original.fields.entry_list())
+    and are_versions(@fields.entry_list(), original.fields.entry_list(), 32)
 }
 
 // The last field of `original` is either optional and left out, or is the last of `version`.
+// `levels` is how deep they may go, as in `fits`.
 spec fn are_versions(
   version: [MapEntry<Name, Selection>],
   original: [MapEntry<Name, Selection>],
+  levels: Int,
 ) -> Bool {
+  decreases (max(levels, 0), original.size)
+
   last = original.last() else return version.is_empty()
   earlier = original[..original.size - 1]
-  if last.value.is_optional() and are_versions(version, earlier) { return true }
+  if last.value.is_optional() and are_versions(version, earlier, levels) { return true }
   version.last() is some(kept)
     and kept.key == last.key
-    and kept.value.is_version_of(last.value)
-    and are_versions(version[..version.size - 1], earlier)
+    and kept.value.is_version_of(last.value, levels)
+    and are_versions(version[..version.size - 1], earlier, levels)
 }
 
-spec fn Selection.is_version_of(self, original: Selection) -> Bool {
-  @field == original.field
+spec fn Selection.is_version_of(self, original: Selection, levels: Int) -> Bool {
+  decreases (max(levels, 0), 0)
+
+  levels >= 1
+    and @field == original.field
     and (@min_page_size, @optional) == (original.min_page_size, original.optional)
     and (@page_size is none) == (original.page_size is none)
     and @least_page() <= (@page_size else 1) <= (original.page_size else 1)
     and match (@fields, original.fields) {
-      (some(kept), some(children)) => are_versions(kept.entry_list(), children.entry_list())
+      (some(kept), some(children)) =>
+        are_versions(kept.entry_list(), children.entry_list(), levels - 1)
       (none, none) => true
       else => false
     }
