@@ -166,6 +166,19 @@ data FittedReceipt {
 
 FittedReceipt is Json { writes_null = true }
 
+spec fn is_fitted_receipt(response: Response, receipt: Receipt, request: Query?) -> Bool {
+  response.status == 201 and response.bytes() is some(text) and any told: FittedReceipt {
+    json.spells(text, told)
+      and (told.id, told.cost, told.available) == (receipt.id, receipt.cost, receipt.available)
+      and told.expires_at == receipt.expires_at
+      and identical(told.request, request)
+  }
+}
+
+spec fn version_in(fit: Fit) -> Query? {
+  if fit is :cut(version) { version.request } else { none }
+}
+
 // Returns none if the balance or the prices have changed, so that `fit` no longer holds. The change
 // then has to be rolled back.
 fn take_fit(
@@ -177,6 +190,29 @@ fn take_fit(
   now: Moment,
   repeat_key: Str?,
 ) -> Response? {
+  spec to_run = version_in(fit) else query
+  spec quoted = (old state).quote(to_run) else 0
+  spec had = (old state).allowances.row(caller)?.at(now).available() else 0
+  claim if succeeds {
+    (result is not none) == match fit {
+      :whole => quoted <= had
+      :cut(version) => quoted <= had and quoted == version.cost
+      :refused(_) => false
+    }
+  }
+
+  // It takes exactly the quote of the request that the gateway is told to run.
+  claim if succeeds and result is some(response) {
+    state.allowances.row(caller)?.available() == some(had - quoted)
+      and state.charges.row((caller, id)) is some(open)
+      and (old state).is_plan_of(to_run, open.plan)
+      and any receipt: Receipt {
+        (receipt.id, receipt.cost, receipt.expires_at) == (id, quoted, open.expires_at)
+          and receipt.available == had - quoted
+          and is_fitted_receipt(response, receipt, version_in(fit))
+      }
+  }
+
   match fit {
     :whole => accept_fitted(try ledger.charge(edit state, caller, id, query, now), none)
     :cut(version) => {
@@ -189,6 +225,8 @@ fn take_fit(
 }
 
 fn accept_fitted(receipt: Receipt, take request: Query?) -> Response {
+  claim is_fitted_receipt(result, receipt, old request)
+
   Receipt { id, cost, available, expires_at } = receipt
   body = FittedReceipt { id, cost, available, expires_at, request }
   http.json(201, json.encode_deep(body) catch _ { panic("a query's depth is limited") })
