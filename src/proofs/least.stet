@@ -72,7 +72,6 @@ proof fn version_costs_enough(
       levels - 1,
     )
     below = full_total(now, schema, record_type.fields, levels - 1)
-    prove required_total(branch.children) <= below
     prove branch.min_page_size * (branch.record_cost + required_total(branch.children))
       <= (version.page_size else 1) * (branch.record_cost + below)
   }

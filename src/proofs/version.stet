@@ -35,12 +35,7 @@ proof fn cut_selections_have_plan(
   claim are_versions(cut.entry_list(), original.entry_list(), levels)
 
   (now, was) = (cut.entry_list(), original.entry_list())
-  prove has_distinct_keys(plan)
   version_keeps_keys(version, plan)
-  prove version.all_distinct(branch => branch.key)
-  prove every i in 0..was.size {
-    original.get(was[i].key) is some(found) and identical(found, was[i].value)
-  }
 
   cut_entries_have_plan(now, was, original, schema, offered, version, plan, levels)
 }
