@@ -404,6 +404,23 @@ test "a busy caller's other charges can't keep overtaking a fitted one" {
   })
 }
 
+test "a fitted charge that's still waiting after 30 seconds is refused, and takes nothing" {
+  with_shop(() => {
+    _ = set_limits("ann", 1_000, 0)
+    set_disk_fault(:slow(12s))
+    statuses = tasks.map_index(8, i => {
+      wait(5s * i)
+      if i == 1 {
+        submit_fitted(tags_query(1_000)).status()
+      } else {
+        submit(tags_query(1)).status()
+      }
+    })
+
+    expect statuses[1] == 503 and available("ann") == 1_000 - 7 * 2
+  })
+}
+
 test "only the fields that a fitted charge keeps count towards the limit, which applies to it too" {
   set_time_limit(5m)
   with_shop(() => {
