@@ -1,7 +1,11 @@
 # Notes
 
 ## Open questions
-None.
+- **Should a long receipt be repeated after it's settled, whatever that costs in memory?** A receipt
+  with an idempotency key is kept for ten minutes, and a fitted one can be 64 KiB, even for a request
+  that cost nothing. So one caller's can take up to half the memory. The store then stops keeping
+  those over 2,000 bytes. Such a receipt is still repeated while its charge is open, but once that's
+  settled, a repeat gets 409 `already_done`, and nothing is charged.
 
 ## Rules that must always hold
 1. A quote is never below the actual cost of a result that respects the page sizes.
@@ -26,7 +30,8 @@ None.
   out only optional fields, and keeps at least one top-level field. Order, keys and marks stay. A
   record whose selected fields all go has `"fields": {}`.
 - A `min_page_size` above its `page_size` gets 422 `min_over_page_size`, and one on a field that isn't
-  a list gets 422 `not_a_list`. Marks don't change a quote, a costliest branch or a whole charge.
+  a list gets 422 `not_a_list`. A mark that's null gets 400. Marks don't change a quote, a costliest
+  branch or a whole charge.
 - Every gateway may charge every caller. A caller with no allowance gets 404.
 - A new allowance starts full. A lower ceiling cuts its balance at once, and a higher one adds room
   but no points.
@@ -52,6 +57,8 @@ None.
 - A fitted charge is an ordinary charge for the whole request if that's affordable, or else for the
   suggestion at a balance that the allowance held during the call. Only the version that's charged
   is settled, or counts towards rule 9. Fitting it doesn't hold up other callers' charges.
+- If a fitted charge's points go while it's being fitted, it's fitted again, and that caller's other
+  charges wait for it. One that's still waiting after 30 seconds gets 503, and isn't charged.
 - The costliest branch follows the costliest field at each level, and ends above the first that's
   free. Each cost includes the fields below it. The first field wins a tie.
 - A cost over 1,000,000,000,000 is shown as null and is never affordable.

@@ -3,7 +3,8 @@
 A rate limiter that prices nested data requests by their shape before they run. A gateway submits
 each request as a tree with page sizes. The service takes its worst-case cost from the caller's
 refilling allowance, and refunds the unused part when the actual counts arrive. A refusal names the
-costliest branch, and suggests page sizes that the caller can afford.
+costliest branch, and suggests a version that the caller can afford. A request can say what may be
+cut, and have that version charged at once.
 
 ## Running it
 
@@ -39,7 +40,7 @@ That's refused with 429:
 
 ```json
 {"error": "over_allowance", "message": "the request costs more than the caller's allowance holds",
- "cost": 5302, "available": 1000, "retry_after_seconds": null,
+ "cost": 5302, "least_cost": 6, "available": 1000, "retry_after_seconds": null,
  "costliest_branch": [{"path": "customers", "cost": 5302}, {"path": "customers.orders", "cost": 5200}],
  "suggestion": {"cost": 992, "request": {"schema": "shop", "fields": {
    "customers": {"page_size": 30, "fields": {"name": {}, "orders": {"page_size": 30}}}}}}}
@@ -55,6 +56,17 @@ gateway 127.0.0.1:8080/allowances/ann/charges/$id/settlement --json '{"counts": 
 # {"quoted_cost":992,"actual_cost":78,"refunded":914,"available":922}
 ```
 
+Or say what may be cut, and be charged for whatever fits. The gateway must then run the receipt's
+`request`, or the one that it sent if that's null:
+
+```sh
+gateway 127.0.0.1:8080/allowances/ann/fitted-charges --json '{"schema": "shop", "fields": {
+  "customers": {"page_size": 100, "min_page_size": 20, "fields": {
+    "name": {}, "orders": {"page_size": 50, "min_page_size": 50, "optional": true}}}}}'
+# {"id":"…","cost":102,"available":820,"expires_at":"…","request":{"schema":"shop","fields":{
+#   "customers":{"page_size":100,"min_page_size":20,"fields":{"name":{}}}}}}
+```
+
 ## The API
 
 | Route | Who | What it does |
@@ -65,7 +77,8 @@ gateway 127.0.0.1:8080/allowances/ann/charges/$id/settlement --json '{"counts": 
 | `GET /schemas/:name`, `GET /allowances/:caller` | either | Shows one |
 | `POST /quotes` | either | Gives a request's `cost` and `costliest_branch`, and charges nothing |
 | `POST /allowances/:caller/charges` | either | 201 with `id`, `cost`, `available` and `expires_at`, or 429 |
-| `POST /allowances/:caller/charges/:id/settlement` | either | Refunds the unused part, until the charge expires after ten minutes |
+| `POST /allowances/:caller/fitted-charges` | either | The same, but charges the suggestion if the whole request costs too much, and returns it as `request` |
+| `POST /allowances/:caller/charges/:id/settlement` | either | Refunds the unused part of either kind, until the charge expires after ten minutes |
 | `GET /healthz` | anyone | 200 while it's serving |
 
 - **Costs.** A field's `cost` is paid each time that it's fetched, and a type's for each record. A
@@ -73,6 +86,10 @@ gateway 127.0.0.1:8080/allowances/ann/charges/$id/settlement --json '{"counts": 
   at most `field cost + page size × (type cost + the fields selected from it)`.
 - **Requests.** Every list needs a `page_size`. To ask for a field twice, give it another key, as in
   `"recent": {"field": "orders", "page_size": 5}`.
+- **Marks.** A list's `min_page_size` is the least page that's any use, and is 1 by default. A field
+  with `"optional": true` may be left out, with all that's below it. A *permitted version* of a
+  request is cut only as its marks allow, and keeps a top-level field. A refusal's `least_cost` is
+  the cost of the cheapest.
 - **Counts** use the request's keys, and each is a total over the whole result. A field that's left
   out is taken to have come back full.
 - **Settle every charge,** even a free one. A caller who leaves too many cheap ones open gets 429
@@ -90,17 +107,25 @@ They cover calls that return, so they don't rule out a 500, and they take the st
 library on trust.
 
 **Proved for every schema, request and allowance:**
-- A request is priced if and only if it fits its schema. Every field in it is priced, with its own
-  page size and the schema's costs, by the formula above.
+- A request is priced if and only if it fits its schema, and its least pages are on lists and within
+  their page sizes. Every field in it is priced, with its own page size and the schema's costs, by
+  the formula above, whatever its marks.
 - The quote is never below the actual cost of counts that respect the page sizes.
-- A request is charged if and only if its quote is affordable and its caller is under the limit on
+- A request is charged whole if and only if its quote is affordable and its caller is under the limit on
   unpaid fields, and then exactly that. The receipt has the cost, the balance that's left and the
   expiry that was saved. A refusal takes no points.
 - A refusal has the cost, the balance, the costliest branch with its costs, and the shortest wait in
   whole seconds after which refilling pays for the request. How its paths are spelled is only tested.
 - A suggested request fits the schema, is quoted at the suggested cost, and fits the allowance as it
-  is at that moment. It differs from the original only by smaller page sizes. There's a suggestion
-  whenever pages of one record would fit.
+  is at that moment. It's a permitted version of the original, and there's a suggestion whenever any
+  permitted version would fit.
+- No permitted version costs less than `least_cost`, and there's a suggestion if and only if the
+  balance is at least that.
+- Fitting picks the whole request if that's affordable, or else a permitted version that is. It only
+  refuses if there's none, and then the wait is the shortest that pays for `least_cost`.
+- A fitted charge takes exactly the quote of the request that its receipt says to run, and is saved
+  with just that request's fields and pages. It's made if and only if that's still affordable and,
+  if it was cut, still costs the same.
 - The JSON of a receipt or a refusal says what was decided.
 - A charge can be settled if and only if it's open and the counts respect its pages. That refunds
   exactly the unused part, up to the ceiling, closes the charge, and gives the right `quoted_cost`,
@@ -126,7 +151,11 @@ writes wait.
 - That each handler passes on the right caller, request and time, and the rest of the replies:
   errors, headers, balances, lists, and the JSON of quotes and settlements. src/model.tests compares
   the whole server with a plain model.
-- That no suggested page could be larger, and which pages are cut first.
+- Which permitted version is suggested: the optional fields that stay, which pages are cut first, and
+  that none could be larger. src/ledger.tests compares that with a slow model.
+- That a request is fitted again if its points have gone, that its caller's other charges can't keep
+  it waiting, and that fitting doesn't slow other callers. Also a receipt that's written again for a
+  retry.
 - That a charge is forgotten when it expires and no sooner, and what happens when the clock is set
   back.
 - Requests that arrive together, retries, a full memory, and surviving crashes and disk faults.
