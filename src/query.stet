@@ -23,10 +23,16 @@ pub data Selection is Json {
   where min_page_size is not some(none) and optional is not some(none), "can't have a null mark"
 
 pub fn Selection.least_page(self) -> PageSize {
+  claim result == ((@min_page_size else none) else 1)
+
   if @min_page_size is some(some(least)) { least } else { 1 }
 }
 
-pub fn Selection.is_optional(self) -> Bool { @optional is some(some(true)) }
+pub fn Selection.is_optional(self) -> Bool {
+  claim result == ((@optional else none) else false)
+
+  @optional is some(some(true))
+}
 
 const depth_limit = 32
 
