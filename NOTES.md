@@ -1,11 +1,7 @@
 # Notes
 
 ## Open questions
-- **Should a long receipt be repeated after it's settled, whatever that costs in memory?** A receipt
-  with an idempotency key is kept for ten minutes, and a fitted one can be 64 KiB, even for a request
-  that cost nothing. So one caller's can take up to half the memory. The store then stops keeping
-  those over 2,000 bytes. Such a receipt is still repeated while its charge is open, but once that's
-  settled, a repeat gets 409 `already_done`, and nothing is charged.
+None.
 
 ## Rules that must always hold
 1. A quote is never below the actual cost of a result that respects the page sizes.
@@ -14,7 +10,8 @@
 3. Refills and refunds never lift an allowance above its ceiling.
 4. I'm charged the quote if I can afford it and am within rule 9, and otherwise nothing, unless I ask
    for a fitted charge. Two requests never spend the same points.
-5. I get back exactly the part of a charge that I didn't use, up to my ceiling, and only once.
+5. I get back exactly the part of a charge that I didn't use, up to my ceiling, and only once. Its
+   minimum charge always counts as used.
 6. A charge or a refund that was acknowledged survives a crash.
 7. Only an operator can change prices, ceilings and refill rates.
 8. My balance rises only by refills and refunds of my own open charges, and falls only by my own
@@ -24,8 +21,16 @@
 10. A fitted charge takes exactly the quote of the version that I'm told to run. However many arrive
     together, none spends another's points, or gets `over_allowance` while a permitted version is
     affordable.
+11. Every request that I'm charged for costs me at least its minimum charge, even after its refund.
+12. Under a schema with no minimum charge, every answer goes by the costs of its fields and types
+    alone, and the schema is shown without one.
 
 ## Other rules
+- A schema's `minimum_charge` is for a request as a whole. A quote is the larger of that and what the
+  fields cost, and an `actual_cost` is the larger of that and what the counts cost. It's 0 if it's
+  left out, and a schema is shown with it unless it's 0. A null gets 400.
+- Every version of a request has the same minimum, so `least_cost` and a suggestion's cost are never
+  below it. A caller who has less than that gets no suggestion, and no fitted charge.
 - A *permitted version* of a request has each list between its least page and its page size, leaves
   out only optional fields, and keeps at least one top-level field. Order, keys and marks stay. A
   record whose selected fields all go has `"fields": {}`.
@@ -42,7 +47,8 @@
   - If it's then put forward again, a caller who submitted in between is refilled for the whole step.
   - Open charges last longer by as much as the step, and count towards rule 9 meanwhile.
   - For a step of under a minute, a balance or a refusal may show less than can be charged.
-- A charge is settled at the prices that it was quoted, even if its schema has changed or gone.
+- A charge is settled at the prices and the minimum that it was quoted, even if its schema has changed
+  or gone.
 - A charge that expires stands in full. Settling one that's expired or already settled gets 404, and
   so does settling one whose allowance was removed, even if the caller has a new one.
 - Counts that overran their page sizes are refused, and the caller stays charged the quote. Counts
@@ -60,21 +66,26 @@
 - If a fitted charge's points go while it's being fitted, it's fitted again, and that caller's other
   charges wait for it. One that's still waiting after 30 seconds gets 503, and isn't charged.
 - The costliest branch follows the costliest field at each level, and ends above the first that's
-  free. Each cost includes the fields below it. The first field wins a tie.
+  free. Each cost includes the fields below it, and never the minimum charge. The first field wins a
+  tie.
 - A cost over 1,000,000,000,000 is shown as null and is never affordable.
 - `retry_after_seconds` is for the request as it was sent, or on the fitted route for `least_cost`.
   It's also the Retry-After header. It's null, with no header, if that cost is over the ceiling or
   the allowance doesn't refill.
-- A field's or a type's cost is 0 to 1,000,000, and a page size is 1 to 1,000,000. A ceiling, an
-  hourly refill and a count are 0 to 1,000,000,000,000. All are whole numbers.
+- A field's cost, a type's cost and a minimum charge are 0 to 1,000,000, and a page size is 1 to
+  1,000,000. A ceiling, an hourly refill and a count are 0 to 1,000,000,000,000. All are whole numbers.
 - A name or a key is 1 to 64 ASCII letters, digits, underscores or hyphens, and an object can't repeat
   one. A caller's name is 1 to 256 bytes, with no slash or control character, and isn't `.` or `..`.
 - A request may be 32 levels deep and 64 KiB long. Any other body may be 1 MiB. A schema is shown
   with its empty `fields` written out, so one that's near that size may be too long to send back.
 - A charge's unpaid fields are its number of fields, at every level, less its cost if that's smaller.
-  A caller at rule 9's limit gets 429 `too_many_open_charges` for any request, with no suggestion,
-  until enough of their charges are settled or expire.
+  That cost is what was charged, so a minimum charge pays for fields too. A caller at rule 9's limit
+  gets 429 `too_many_open_charges` for any request, with no suggestion, until enough of their charges
+  are settled or expire.
 - Only allowances limit the fields that are paid for. When memory is nearly full, new charges get 507.
-- A request of free fields costs nothing, so nothing limits how often it's sent. Its idempotency key
-  takes memory for ten minutes. An operator avoids that by pricing every top-level field.
+- With no minimum charge, a request of free fields costs nothing, so nothing limits how often it's
+  sent. Its idempotency key takes memory for ten minutes. An operator avoids that by setting a minimum.
+- A receipt with an idempotency key is kept for ten minutes, unless it's over 2,000 bytes and memory is
+  half full. Such a receipt is still repeated while its charge is open. Once that's settled, a repeat
+  gets 409 `already_done`, and charges nothing.
 - Every write logs its caller's name.
