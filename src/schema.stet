@@ -14,7 +14,7 @@ pub const max_page_size = 1_000_000
 pub type PageSize = Int where 1 <= it <= max_page_size
 pub type UnitCost = Int where 0 <= it <= 1_000_000
 
-// No cost has a default, so that nothing becomes free because an operator forgot to price it.
+// No field or type has a default cost, so that none is free because an operator forgot to price it.
 pub data Field is Json {
   cost: UnitCost,                   // for each time that the field is fetched
   record_type: Name? = none,        // none for a plain value
@@ -29,6 +29,7 @@ pub data RecordType is Json {
 pub data Schema is Json {
   fields: Map<Name, Field>,  // those that a request can start from
   types: Map<Name, RecordType> = Map(),
+  minimum_charge: UnitCost = 0,  // for a request as a whole
 }
 
 // Whether every record and list is of a type that's declared. Types may refer to each other in a

@@ -4,7 +4,7 @@ import json { Json }
 import server/http { Request, Response }
 import server/verbs { Verbs }
 import ../access { Gateway, Operator }
-import ../schema { Name, Schema }
+import ../schema { Field, Name, RecordType, Schema, UnitCost }
 import ../state { database }
 import ./paging { Paging }
 
@@ -27,16 +27,32 @@ fn list(_: Operator, request: Request, paging: Paging) -> SchemaNames {
   })
 }
 
-fn show(_: Gateway, request: Request, name: Name) -> Schema {
-  error.found(database.read(request, state => state.schemas.get(name)))
+// A minimum of 0 is left out. Schema can't do that itself, since it would lose an empty `types`
+// too.
+data ShownSchema {
+  fields: Map<Name, Field>,
+  types: Map<Name, RecordType>,
+  minimum_charge: UnitCost = 0,
+}
+
+ShownSchema is Json { omits_defaults = true }
+
+fn shown(take schema: Schema) -> ShownSchema {
+  Schema { fields, types, minimum_charge } = take schema
+  ShownSchema { fields, types, minimum_charge }
+}
+
+fn show(_: Gateway, request: Request, name: Name) -> ShownSchema {
+  shown(error.found(database.read(request, state => state.schemas.get(name))))
 }
 
 fn save(operator: Operator, request: Request, name: Name, schema: Schema) -> Response {
   schema.check()
+  body = json.encode(shown(schema))
   database.write(request, operator, (state, _) => {
     status: u16 = if state.schemas.has(name) { 200 } else { 201 }
     state.schemas.put(name, schema)
-    http.json_of(status, schema)
+    http.json(status, body)
   })
 }
 

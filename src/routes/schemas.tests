@@ -55,3 +55,19 @@ test "schemas are read, listed in pages and removed" {
     expect operator().delete("/schemas/shop").status() == 404
   })
 }
+
+test "a schema with no minimum charge is shown with its empty parts written out" {
+  with_server(() => {
+    for (sent, expected) in [
+      (`{"fields":{}}`, `{"fields":{},"types":{}}`),
+      (`{"fields":{},"minimum_charge":0}`, `{"fields":{},"types":{}}`),
+      (
+        `{"fields":{"a":{"cost":0}},"types":{"A":{"cost":0}}}`,
+        `{"fields":{"a":{"cost":0}},"types":{"A":{"cost":0,"fields":{}}}}`,
+      ),
+    ] {
+      expect operator().put("/schemas/shop", sent).body == expected
+      expect gateway().get("/schemas/shop").body == expected
+    }
+  })
+}
