@@ -78,6 +78,13 @@ pub fn total_price(branches: [Branch], limit: PageSize = max_page_size) -> Price
   total
 }
 
+// What a request is charged. The minimum is for all of it, and isn't added on.
+pub fn quote(plan: [Branch], minimum: UnitCost) -> Price {
+  claim result == min(max(worst_total(plan), minimum), priceless)
+
+  max(total_price(plan), minimum)
+}
+
 // The number of fields in a plan, at every level.
 pub fn field_count(branches: [Branch]) -> Size {
   branches.sum(branch => 1 + field_count(branch.children))

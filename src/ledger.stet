@@ -6,7 +6,7 @@ import ./cost { Branch, Points, Price, priceless, worst_total }
 import ./costliest { Share }
 import ./prune
 import ./query { Query, cut_query_has_plan, version_cost_is_enough }
-import ./schema { Name }
+import ./schema { Name, UnitCost }
 import ./shrink
 import ./state { Charge, Repeat, State, unpaid_field_limit }
 import ./usage { Counted, actual_total, respects_pages }
@@ -87,7 +87,10 @@ spec fn Refusal.explains(self, state: State, query: Query, budget: Int) -> Bool 
     and any plan: List<Branch> {
       state.is_plan_of(query, plan)
         and costliest.is_branch(@costliest_branch, plan, "", 1)
-        and prune.is_least_price(@least_price, plan)
+        and any least: Price {
+          prune.is_least_price(least, plan)
+            and @least_price == max(least, state.minimum_charge(query))
+        }
     }
 }
 
@@ -128,6 +131,7 @@ pub fn charge(
       and state.charges.row((caller, id)) is some(open)
       and (open.allowance_id, open.cost, open.expires_at) == (before.id, quote, receipt.expires_at)
       and (old state).is_plan_of(query, open.plan)
+      and (old state).schemas.row(query.schema)?.minimum_charge == some(open.minimum)
   }
 
   claim if fails or result is none { identical(state, old state) }
@@ -135,7 +139,8 @@ pub fn charge(
 
   plan = state.plan(query)
   var allowance = allowance_to_charge(state, caller, now)
-  price = cost.total_price(plan)
+  minimum = state.minimum_charge(query)
+  price = cost.quote(plan, minimum)
   if price > allowance.available() { return none }
 
   allowance.spend(price)
@@ -147,6 +152,7 @@ pub fn charge(
     plan,
     expires_at,
     repeat: repeat_key.map(key => Repeat { key, available: allowance.available() }),
+    minimum,
   })
 
   Receipt { id, cost: price, available: allowance.available(), expires_at }
@@ -186,10 +192,11 @@ pub fn refusal(state: State, caller: Str, query: Query, now: Moment) -> Refusal?
 
   plan = state.plan(query)
   allowance = allowance_to_charge(state, caller, now)
-  price = cost.total_price(plan)
+  minimum = state.minimum_charge(query)
+  price = cost.quote(plan, minimum)
   if price <= allowance.available() { return none }
 
-  least_price = prune.least_price(plan)
+  least_price = max(prune.least_price(plan), minimum)
   proof too_little_for_any_version(least_price - 1, state, query, plan)
   Refusal {
     price,
@@ -197,7 +204,7 @@ pub fn refusal(state: State, caller: Str, query: Query, now: Moment) -> Refusal?
     available: allowance.available(),
     wait_seconds: allowance.seconds_until(price),
     costliest_branch: costliest.branch(plan),
-    suggestion: suggest(query, plan, allowance.available(), proof_only(state)),
+    suggestion: suggest(query, plan, minimum, allowance.available(), proof_only(state)),
   }
 }
 
@@ -236,12 +243,20 @@ fn allowance_to_charge(state: State, caller: Str, now: Moment) -> Allowance {
   allowance
 }
 
-fn suggest(query: Query, plan: [Branch], budget: Points, state: ProofOnly<State>) -> Suggestion? {
-  proved require state.is_plan_of(query, plan)
+// Once the budget covers the minimum, it pays for just the versions whose fields it pays for.
+fn suggest(
+  query: Query,
+  plan: [Branch],
+  minimum: UnitCost,
+  budget: Points,
+  state: ProofOnly<State>,
+) -> Suggestion? {
+  proved require state.is_plan_of(query, plan), minimum == state.minimum_charge(query)
   claim is_affordable_version(result, state, query, budget)
-  claim (result is not none) == prune.is_enough(budget, plan)
+  claim (result is not none) == (minimum <= budget and prune.is_enough(budget, plan))
 
   proof too_little_for_any_version(budget, state, query, plan)
+  if budget < minimum { return none }
   smaller = try shrink.to_fit(plan, budget)
   request = query.cut_to(smaller)
   prove request.is_version_of(query) and state.is_plan_of(request, smaller) by {
@@ -252,13 +267,14 @@ fn suggest(query: Query, plan: [Branch], budget: Points, state: ProofOnly<State>
 
   // So when the request is submitted, it will be quoted at what this plan costs.
   proof state.plan_has_quote(request, smaller)
-  Suggestion { cost: cost.total_price(smaller), request }
+  Suggestion { cost: cost.quote(smaller, minimum), request }
 }
 
 proof fn too_little_for_any_version(budget: Int, state: State, query: Query, plan: [Branch]) {
   require state.is_plan_of(query, plan)
 
-  claim prune.is_enough(budget, plan) or all_versions_cost_over(budget, state, query)
+  claim (state.minimum_charge(query) <= budget and prune.is_enough(budget, plan))
+    or all_versions_cost_over(budget, state, query)
 
   if state.schemas.row(query.schema) is some(schema) {
     prove every version: Query {
@@ -294,14 +310,21 @@ pub fn settle(
       and now < paid.expires_at
       and respects_pages(paid.plan, 1, counts))
   claim if succeeds and held is some(before) and open is some(paid) {
-    unused = worst_total(paid.plan) - actual_total(paid.plan, 1, counts)
+    actual = max(actual_total(paid.plan, 1, counts), paid.minimum)
+    unused = max(worst_total(paid.plan), paid.minimum) - actual
     full = before.limits.ceiling * parts_per_point
     0 <= unused <= paid.cost
       and is_left_with(state, caller, before, min(before.parts + unused * parts_per_point, full))
       and result.quoted_cost == paid.cost
-      and result.actual_cost == actual_total(paid.plan, 1, counts)
+      and result.actual_cost == actual
       and result.refunded == min(unused, before.limits.ceiling - before.available())
       and result.available == before.available() + result.refunded
+  }
+
+  // Whatever the counts say, the caller is left out of pocket by the minimum.
+  claim if succeeds and held is some(before) and open is some(paid) {
+    state.allowances.row(caller) is some(after)
+      and paid.cost - (after.available() - before.available()) >= paid.minimum
   }
 
   claim if succeeds { state.charges.row((caller, id)) is none } else { identical(state, old state) }
@@ -310,7 +333,7 @@ pub fn settle(
   var allowance = state.allowance_of(caller).at(now)
   closing = state.charges.get((caller, id)) else fail no_open_charge()
   if closing.allowance_id != allowance.id or now >= closing.expires_at { fail no_open_charge() }
-  actual_cost = usage.used(closing.plan, counts)
+  actual_cost = max(usage.used(closing.plan, counts), closing.minimum)
 
   had = allowance.available()
   allowance.refund(closing.cost - actual_cost)

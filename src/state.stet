@@ -8,19 +8,21 @@ import ./allowance { Allowance, parts_per_point }
 import ./cost { Branch, Points, total_price, worst_total }
 import ./problem
 import ./query { Query, plan_has_full_cost }
-import ./schema { Schema }
+import ./schema { Schema, UnitCost }
 
 // Whoever a gateway makes a request for, under whatever name it knows them by.
 pub type CallerId = Text where 1 <= it.size <= 256
 
-// A charge that hasn't been settled. It keeps its plan, so a later change of prices can't alter it.
+// A charge that hasn't been settled. It keeps its plan and its minimum, so a later change of prices
+// can't alter it.
 pub data Charge {
   allowance_id: Text,
   cost: Points,
   plan: List<Branch>,
   expires_at: Moment,
   repeat: Repeat? = none,
-} where cost == total_price(plan)
+  minimum: UnitCost = 0,
+} where cost == max(total_price(plan), minimum)
 
 // What else it takes to write a cut request's receipt again. `key` is its gateway's name, a colon
 // and its idempotency key.
@@ -59,10 +61,11 @@ pub State is store.Tables
 
 pub const database = saved_state.Database<State>.new()
 
-// What the query costs with every page full, or none unless it fits a saved schema.
+// What the query costs with every page full, or its schema's minimum charge if that's more. It's
+// none unless the query fits a saved schema.
 pub spec fn State.quote(self, query: Query) -> Int? {
   schema = try @schemas.row(query.schema)
-  if query.fits(schema) { query.full_cost(schema) } else { none }
+  if query.fits(schema) { max(query.full_cost(schema), schema.minimum_charge) } else { none }
 }
 
 // Whether `plan` has just the query's fields, page sizes and marks, with the costs of its saved
@@ -74,7 +77,7 @@ pub spec fn State.is_plan_of(self, query: Query, plan: [Branch]) -> Bool {
 pub proof fn State.plan_has_quote(self, query: Query, plan: [Branch]) {
   require @is_plan_of(query, plan)
 
-  claim @quote(query) is some(quote) and quote == worst_total(plan)
+  claim @quote(query) is some(quote) and quote == max(worst_total(plan), @minimum_charge(query))
 
   if @schemas.row(query.schema) is some(schema) { plan_has_full_cost(query, schema, plan) }
 }
@@ -82,12 +85,23 @@ pub proof fn State.plan_has_quote(self, query: Query, plan: [Branch]) {
 pub fn State.plan(self, query: Query) -> List<Branch> {
   claim succeeds == (@quote(query) is not none)
   claim if succeeds { @is_plan_of(query, result) }
-  claim if succeeds { @quote(query) == some(worst_total(result)) } by {
+  claim if succeeds {
+    @quote(query) == some(max(worst_total(result), @minimum_charge(query)))
+  } by {
     @plan_has_quote(query, result)
   }
 
   branches = @schemas.read(query.schema, schema => query.plan(schema))
   branches else fail problem.at("schema", "unknown_schema", "hasn't been saved")
+}
+
+// The query's schema has to be saved, as it is if the query has a plan.
+pub fn State.minimum_charge(self, query: Query) -> UnitCost {
+  require @schemas.has(query.schema)
+
+  claim @schemas.row(query.schema) is some(schema) and result == schema.minimum_charge
+
+  @schemas.read(query.schema, schema => schema.minimum_charge) else panic("it's saved")
 }
 
 pub fn State.allowance_of(self, caller: Str) -> Allowance {

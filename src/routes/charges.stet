@@ -73,7 +73,7 @@ fn quote_for(state: State, query: Query) -> Quote {
 
   plan = state.plan(query)
   Quote {
-    cost: Points.of(cost.total_price(plan)),
+    cost: Points.of(cost.quote(plan, state.minimum_charge(query))),
     costliest_branch: field_costs(costliest.branch(plan)),
   }
 }
@@ -206,6 +206,7 @@ fn take_fit(
     state.allowances.row(caller)?.available() == some(had - quoted)
       and state.charges.row((caller, id)) is some(open)
       and (old state).is_plan_of(to_run, open.plan)
+      and (old state).schemas.row(to_run.schema)?.minimum_charge == some(open.minimum)
       and any receipt: Receipt {
         (receipt.id, receipt.cost, receipt.expires_at) == (id, quoted, open.expires_at)
           and receipt.available == had - quoted

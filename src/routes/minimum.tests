@@ -1,6 +1,7 @@
 // Scenes in which a schema has a minimum charge.
-import server/scenarios { Reply, kill, start }
-import ../scenes { gateway, operator, set_limits, with_server }
+import server/scenarios { Reply, kill, start, wait }
+import ../samples { shop_query }
+import ../scenes { available, gateway, operator, set_limits, with_server }
 
 with scenarios
 
@@ -29,6 +30,20 @@ fn with_points(points: Int, scene: fn()) {
   })
 }
 
+fn customers(page_size: Int) -> Text { shop_query(`{"customers":{"page_size":` + "{page_size}}}") }
+
+fn version() -> Text { shop_query(`{"version":{}}`) }
+
+fn quote(query: Str) -> Reply { gateway().post("/quotes", query) }
+fn submit(query: Str) -> Reply { gateway().post("/allowances/ann/charges", query) }
+fn submit_fitted(query: Str) -> Reply { gateway().post("/allowances/ann/fitted-charges", query) }
+
+// Reports that this many customers came back.
+fn settle(receipt: Reply, count: Int) -> Reply {
+  counts = `{"counts":{"customers":{"count":` + "{count}}}}"
+  gateway().post("/allowances/ann/charges/{receipt.text_at("id")}/settlement", counts)
+}
+
 fn shown() -> Reply { gateway().get("/schemas/shop") }
 
 test "a schema is shown with its minimum, unless that's 0" {
@@ -46,6 +61,7 @@ test "a schema is shown with its minimum, unless that's 0" {
 
     expect saved.status() == 200 and saved.body == shown().body
     expect not shown().contains("minimum_charge")
+    expect quote(customers(3)).int_at("cost") == 5 and quote(version()).int_at("cost") == 0
   })
 }
 
@@ -58,5 +74,105 @@ test "a minimum is a whole number from 0 to 1,000,000" {
     }
 
     expect save_minimum("1000000").int_at("minimum_charge") == 1_000_000
+    expect quote(customers(3)).int_at("cost") == 1_000_000
+  })
+}
+
+test "a small request is quoted the minimum, and a large one is no dearer" {
+  with_points(1_000, () => {
+    expect quote(customers(3)).body
+      == `{"cost":10,"costliest_branch":[{"path":"customers","cost":5}]}`
+    expect quote(customers(8)).int_at("cost") == 10 and quote(customers(9)).int_at("cost") == 11
+    orders = shop_query(`{"customers":{"page_size":100,"fields":{"orders":{"page_size":50}}}}`)
+    expect quote(orders).int_at("cost") == 5_302
+  })
+}
+
+test "the minimum is for the request as a whole, even if its fields are free" {
+  with_points(1_000, () => {
+    expect quote(version()).body == `{"cost":10,"costliest_branch":[]}`
+    twice = shop_query(`{"customers":{"page_size":3},"more":{"field":"customers","page_size":2}}`)
+    expect quote(twice).int_at("cost") == 10
+  })
+}
+
+test "a small request is charged the minimum on either route, and gets none of it back" {
+  with_points(1_000, () => {
+    receipt = submit(customers(3))
+    expect receipt.status() == 201
+    expect receipt.int_at("cost") == 10 and receipt.int_at("available") == 990
+    expect settle(receipt, 1).body
+      == `{"quoted_cost":10,"actual_cost":10,"refunded":0,"available":990}`
+
+    fitted = submit_fitted(version())
+    expect fitted.status() == 201 and fitted.json_at("request") == "null"
+    expect fitted.int_at("cost") == 10 and fitted.int_at("available") == 980
+  })
+}
+
+test "a large request is refunded down to the minimum, even after a restart" {
+  with_points(1_000, () => {
+    receipt = submit(customers(100))
+    expect receipt.int_at("cost") == 102
+    kill()
+    start([])
+    expect settle(receipt, 0).body
+      == `{"quoted_cost":102,"actual_cost":10,"refunded":92,"available":990}`
+    expect settle(submit(customers(100)), 20).body
+      == `{"quoted_cost":102,"actual_cost":22,"refunded":80,"available":968}`
+  })
+}
+
+test "a charge is settled at the minimum that it was quoted, even if that has changed or gone" {
+  with_points(1_000, () => {
+    (small, large) = (submit(customers(3)), submit(customers(100)))
+    changed = match each("0", "500", "gone") {
+      "gone" => operator().delete("/schemas/shop")
+      minimum => save_minimum(minimum)
+    }
+
+    expect changed.status() is 200 | 204
+    expect settle(small, 0).int_at("actual_cost") == 10
+    expect settle(large, 0).int_at("actual_cost") == 10
+    expect available("ann") == 980
+  })
+}
+
+test "a caller who has less than the minimum is offered nothing, and waits for the minimum" {
+  with_points(19, () => {
+    _ = set_limits("ann", 19, 3_600)
+    expect submit(version()).int_at("available") == 9
+    for query in [version(), customers(3), customers(100)] {
+      for refused in [submit(query), submit_fitted(query)] {
+        expect refused.status() == 429 and refused.json_at("suggestion") == "null"
+        expect refused.int_at("least_cost") == 10 and refused.int_at("available") == 9
+      }
+
+      expect submit_fitted(query).int_at("retry_after_seconds") == 1
+    }
+
+    refused = submit(customers(3))
+    expect refused.int_at("cost") == 10 and refused.int_at("retry_after_seconds") == 1
+    expect refused.json_at("costliest_branch") == `[{"path":"customers","cost":5}]`
+    wait(1s)
+    expect submit_fitted(customers(100)).json_at("request") == customers(8)
+
+    _ = set_limits("ann", 9, 3_600)
+    expect submit_fitted(version()).json_at("retry_after_seconds") == "null"
+  })
+}
+
+test "a version whose fields cost less than the minimum is suggested and fitted at the minimum" {
+  with_points(15, () => {
+    query =
+      shop_query(`{"version":{},"customers":{"page_size":50,"min_page_size":50,"optional":true}}`)
+    refused = submit(query)
+    expect refused.int_at("cost") == 52 and refused.int_at("least_cost") == 10
+    expect refused.json_at("suggestion") == `{"cost":10,"request":` + version() + "}"
+    expect submit(query.replace("true", "false")).int_at("least_cost") == 52
+
+    receipt = submit_fitted(query)
+    expect receipt.json_at("request") == version()
+    expect receipt.int_at("cost") == 10 and receipt.int_at("available") == 5
   })
 }
