@@ -9,7 +9,7 @@ import ./schema { Field, Schema }
 data Line { parent: Int?, fetch_cost: Int, record_cost: Int, least: Int, most: Int, optional: Bool }
 
 // A version is a page size for each line, which is 0 if the field is left out.
-data Model { lines: List<Line> = [] }
+data Model { minimum: Int, lines: List<Line> = [] }
 
 fn Model.add(
   edit self,
@@ -46,7 +46,7 @@ fn Model.total(self, pages: [Int]) -> Int {
     }
   }
 
-  total
+  max(total, @minimum)
 }
 
 // The version with just these optional fields, whose lists are at `limit` or as near as they may
@@ -118,18 +118,20 @@ fn state_with(schema: Schema, points: Points) -> State {
   state
 }
 
-test "on any schema, with any marks, a refusal has the model's suggestion and least cost" (
+test "on any schema, with any marks and minimum, a refusal has the model's suggestion and least cost" (
   api: Api,
+  minimum: u8,
 ) {
   set_time_limit(5m)
-  (schema, query) = (api.schema(), api.marked_query())
-  var model = Model {}
+  (schema, query) =
+    (Schema { ..api.schema(), minimum_charge: each(0, Int(minimum)) }, api.marked_query())
+  var model = Model { minimum: schema.minimum_charge }
   model.add(query.fields, schema, schema.fields, none)
-  whole = cost.total_price(query.plan(schema))
+  whole = model.total(model.lines.map(line => line.most))
   for budget in 0..whole by 1 + whole / 40 {
     refused = refusal(state_with(schema, budget), "ann", query, Moment.epoch())
       else panic("it costs more than the budget")
-    expect refused.least_price == model.least_cost()
+    expect refused.price == whole and refused.least_price == model.least_cost()
     expect (refused.suggestion is none) == (model.suggestion(budget) is none)
 
     pages = model.suggestion(budget) else continue

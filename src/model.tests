@@ -15,6 +15,7 @@ type Action =
   | set_limits(Caller, ceiling: Some, per_minute: Few)
   | remove(Caller)
   | price_tags(Few)
+  | set_minimum(Some)
   | submit(Caller, extra_tags: Some)
   | fit(Caller, least_tags: Some, extra_tags: Some)
   | settle(Caller, charges_ago: Few, tags: Some)
@@ -25,11 +26,14 @@ type Actions = List<Action> where it.size <= 24
 
 // The model counts whole minutes. The calls themselves take far less than it takes to earn a point.
 data Account { ceiling: Int, per_minute: Int, points: Int }
-data Paid { id: Text, caller: Caller, tags: Int, tag_cost: Int, minute: Int, is_open: Bool = true }
+data Paid { id: Text, caller: Caller, tags: Int, prices: Prices, minute: Int, is_open: Bool = true }
+data Prices { tag_cost: Int = 1, minimum: Int = 0 }
+
+fn Prices.of(self, tags: Int) -> Int { max(1 + tags * @tag_cost, @minimum) }
 
 data Model {
   minute: Int = 0,
-  tag_cost: Int = 1,
+  prices: Prices = Prices {},
   accounts: Map<Caller, Account> = Map(),
   charges: List<Paid> = [],
 }
@@ -51,11 +55,8 @@ fn Model.take_action(edit self, action: Action) {
         if paid.caller == caller { paid.is_open = false }
       }
     }
-    :price_tags(cost) => {
-      @tag_cost = cost
-      schema = shop_json.replace(`"Tag": {"cost": 1}`, `"Tag": {"cost": ` + "{cost}}")
-      expect operator().put("/schemas/shop", schema).status() == 200
-    }
+    :price_tags(tag_cost) => @set_prices(Prices { ..@prices, tag_cost })
+    :set_minimum(minimum) => @set_prices(Prices { ..@prices, minimum })
     :submit(caller, extra_tags) => @submit(caller, 1 + extra_tags)
     :fit(caller, least, extra_tags) => @fit(caller, 1 + least, 1 + least + extra_tags)
     :settle(caller, charges_ago, tags) => @settle(caller, @charges.size - 1 - charges_ago, tags)
@@ -74,8 +75,16 @@ fn Model.take_action(edit self, action: Action) {
   }
 }
 
+fn Model.set_prices(edit self, prices: Prices) {
+  @prices = prices
+  schema = shop_json
+    .replace(`"Tag": {"cost": 1}`, `"Tag": {"cost": ` + "{prices.tag_cost}}")
+    .replace(`"types":`, "\"minimum_charge\": {prices.minimum}, \"types\":")
+  expect operator().put("/schemas/shop", schema).status() == 200
+}
+
 fn Model.submit(edit self, caller: Caller, tags: Int) {
-  cost = 1 + tags * @tag_cost
+  cost = @prices.of(tags)
   expect gateway().post("/quotes", tags_query(tags)).int_at("cost") == cost
   reply = gateway().post("/allowances/{caller.name}/charges", tags_query(tags))
   edit account = @accounts.get(caller) else {
@@ -87,9 +96,9 @@ fn Model.submit(edit self, caller: Caller, tags: Int) {
     account.points -= cost
     expect reply.status() == 201
     id = reply.text_at("id")
-    @charges.push(Paid { id, caller, tags, tag_cost: @tag_cost, minute: @minute })
+    @charges.push(Paid { id, caller, tags, prices: @prices, minute: @minute })
   } else {
-    expect_refusal(reply, account, cost, @tag_cost)
+    expect_refusal(reply, account, cost, @prices)
   }
 
   expect reply.int_at("cost") == cost and reply.int_at("available") == account.points
@@ -107,18 +116,18 @@ fn Model.fit(edit self, caller: Caller, least: Int, asked: Int) {
   }
 
   var tags = asked
-  while tags >= least and 1 + tags * @tag_cost > account.points { tags -= 1 }
+  while tags >= least and @prices.of(tags) > account.points { tags -= 1 }
 
   if tags >= least {
-    account.points -= 1 + tags * @tag_cost
-    expect reply.status() == 201 and reply.int_at("cost") == 1 + tags * @tag_cost
+    account.points -= @prices.of(tags)
+    expect reply.status() == 201 and reply.int_at("cost") == @prices.of(tags)
     expect reply.json_at("request") == if tags == asked { "null" } else { marked_tags(tags, least) }
     id = reply.text_at("id")
-    @charges.push(Paid { id, caller, tags, tag_cost: @tag_cost, minute: @minute })
+    @charges.push(Paid { id, caller, tags, prices: @prices, minute: @minute })
   } else {
-    expect_wait(reply, account, 1 + least * @tag_cost)
-    expect reply.int_at("cost") == 1 + asked * @tag_cost and reply.json_at("suggestion") == "null"
-    expect reply.int_at("least_cost") == 1 + least * @tag_cost
+    expect_wait(reply, account, @prices.of(least))
+    expect reply.int_at("cost") == @prices.of(asked) and reply.json_at("suggestion") == "null"
+    expect reply.int_at("least_cost") == @prices.of(least)
   }
 
   expect reply.int_at("available") == account.points
@@ -135,15 +144,15 @@ fn expect_wait(reply: Reply, account: Account, cost: Int) {
   }
 }
 
-fn expect_refusal(reply: Reply, account: Account, cost: Int, tag_cost: Int) {
+fn expect_refusal(reply: Reply, account: Account, cost: Int, prices: Prices) {
   expect_wait(reply, account, cost)
-  expect reply.int_at("least_cost") == 1 + tag_cost
-  if 1 + tag_cost > account.points {
+  expect reply.int_at("least_cost") == prices.of(1)
+  if prices.of(1) > account.points {
     expect reply.json_at("suggestion") == "null"
   } else {
-    tags = (account.points - 1) / tag_cost
+    tags = (account.points - 1) / prices.tag_cost
     expect reply.json_at("suggestion.request") == tags_query(tags)
-    expect reply.int_at("suggestion.cost") == 1 + tags * tag_cost
+    expect reply.int_at("suggestion.cost") == prices.of(tags)
   }
 }
 
@@ -157,11 +166,12 @@ fn Model.settle(edit self, caller: Caller, at: Int, tags: Int) {
     expect reply.status() == 422
   } else {
     edit account = @accounts[caller]
-    refund = min((paid.tags - tags) * paid.tag_cost, account.ceiling - account.points)
+    (quoted, actual) = (paid.prices.of(paid.tags), paid.prices.of(tags))
+    refund = min(quoted - actual, account.ceiling - account.points)
     account.points += refund
     paid.is_open = false
-    expect reply.int_at("quoted_cost") == 1 + paid.tags * paid.tag_cost
-    expect reply.int_at("actual_cost") == 1 + tags * paid.tag_cost
+    expect reply.int_at("quoted_cost") == quoted
+    expect reply.int_at("actual_cost") == actual
     expect reply.int_at("refunded") == refund and reply.int_at("available") == account.points
   }
 }
@@ -185,11 +195,12 @@ const opening: List<Action> = [
   :submit(:bo, 3),
 ]
 
-test "the server agrees with a plain model" (actions: Actions) {
+test "the server agrees with a plain model" (minimum: Some?, actions: Actions) {
   set_time_limit(5m)
   with_server(() => {
     expect operator().put("/schemas/shop", shop_json).status() == 201
     var model = Model {}
+    if minimum is some(points) { model.take_action(:set_minimum(points)) }
     for action in opening + actions {
       model.take_action(action)
       model.expect_balances()

@@ -452,6 +452,19 @@ test "a caller who pays a point a field can have any number open" {
   })
 }
 
+test "a minimum charge pays for fields too" {
+  set_time_limit(5m)
+  with_shop(() => {
+    _ = operator()
+      .put("/schemas/shop", shop_json.replace(`"types":`, `"minimum_charge": 200, "types":`))
+    _ = set_limits("ann", 1_000_000, 0)
+
+    // Each leaves 2,000 unpaid fields. Without the minimum, the 47th would be refused.
+    for _ in 0..50 { expect submit(wide_query(1)).status() == 201 }
+    expect submit(wide_query(1)).text_at("error") == "too_many_open_charges"
+  })
+}
+
 test "an empty allowance goes on refilling after a clock that ran ahead is put right" {
   with_shop(() => {
     move_clock(24h * 365)

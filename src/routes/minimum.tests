@@ -1,4 +1,5 @@
 // Scenes in which a schema has a minimum charge.
+import tasks
 import server/scenarios { Reply, kill, start, wait }
 import ../samples { shop_query }
 import ../scenes { available, gateway, operator, set_limits, with_server }
@@ -174,5 +175,32 @@ test "a version whose fields cost less than the minimum is suggested and fitted 
     receipt = submit_fitted(query)
     expect receipt.json_at("request") == version()
     expect receipt.int_at("cost") == 10 and receipt.int_at("available") == 5
+  })
+}
+
+test "free requests that arrive together each pay the minimum, until it can't be paid" {
+  with_points(25, () => {
+    statuses = simulate(only: [], () => tasks.map_index(4, i => {
+      if i < 2 { submit(version()).status() } else { submit_fitted(version()).status() }
+    }))
+
+    expect statuses.sorted() == [201, 201, 429, 429] and available("ann") == 5
+  })
+}
+
+test "a fitted charge goes by one minimum, even if that changes meanwhile" {
+  with_points(50, () => {
+    minimum = each(30, 60)
+    replies = simulate(only: [], () => tasks.map_index(2, i => {
+      if i == 0 { submit_fitted(customers(100)) } else { save_minimum("{minimum}") }
+    }))
+
+    if replies[0].status() == 429 {
+      expect (minimum, replies[0].int_at("least_cost"), available("ann")) == (60, 60, 50)
+    } else {
+      expect replies[0].json_at("request") == customers(48)
+      kept = settle(replies[0], 0).int_at("actual_cost")
+      expect (minimum, kept, available("ann")) is (_, 10, 40) | (30, 30, 20)
+    }
   })
 }
