@@ -170,6 +170,16 @@ pub State is saved_state.Stored {
     )
     proved require kept_no_gain
 
+    keeps_minimum = charges.all_changes(before.charges, ((caller, _), was, now) => {
+      (some(closed), none) = (was, now) else return true
+      had = before.allowances.get(caller) else return true
+      has = allowances.get(caller) else return true
+      parts_gained(had, has, tx.now) <= (closed.cost - closed.minimum) * parts_per_point
+    })
+
+    kept_minimum = tx.keeps_rule("a minimum charge is never refunded", keeps_minimum)
+    proved require kept_minimum
+
     no_lost_points = allowances.all_changes(before.allowances, (_, was, now) => {
       (some(had), some(has)) = (was, now) else return true
       charged = max(after.added_to_charges(before, had, tx.now), 0)

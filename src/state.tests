@@ -105,6 +105,22 @@ test "a refund closes a charge, and is no larger than it" {
   expect broken_by(state => set_balance(edit state, 71)) == no_free_points
 }
 
+fn broken_by_refunding_above(minimum: u8, balance: u8) -> Text {
+  var before = State {}
+  set_balance(edit before, 70)
+  before.charges.put(("ann", "open"), Charge { ..charge_of(10), minimum })
+  broken_from(before, access.gateway_role, state => {
+    state.charges.remove(("ann", "open"))
+    set_balance(edit state, balance)
+  })
+}
+
+test "a refund leaves the charge's minimum paid" {
+  expect broken_by_refunding_above(4, 76) == "" and broken_by_refunding_above(10, 70) == ""
+  expect broken_by_refunding_above(4, 77) == "a minimum charge is never refunded"
+  expect broken_by_refunding_above(10, 71) == "a minimum charge is never refunded"
+}
+
 test "another caller's charge doesn't excuse a gain" {
   expect broken_by_refunding(71, "cy", each("open", "same-id")) == no_free_points
 }
