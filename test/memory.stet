@@ -5,6 +5,7 @@ import web
 import ./support/built { call, members, send }
 
 const schema = `{"fields":{"free":{"cost":0},"paid":{"cost":10}}}`
+const minimum_schema = `{"fields":{"free":{"cost":0},"paid":{"cost":1000000}},"minimum_charge":1}`
 const small_query = `{"schema":"api","fields":{"paid":{}}}`
 const wide_fields = 2_600
 
@@ -26,6 +27,28 @@ fn check_repeated_receipt(gateway: web.Client, key: Str) {
   }
 }
 
+// Gus's receipt is as long as Fay's, but he settles it first. His schema has a minimum, so a second
+// charge would show in his balance. Returns whether the receipt had been forgotten.
+fn check_settled_receipt(gateway: web.Client, key: Str) -> Bool {
+  free = members(200, `{"field":"free"}`)
+  query: Text = `{"schema":"minimum","fields":{"paid":{"optional":true},` + free + "}}"
+  first = send(gateway, "POST", "/allowances/gus/fitted-charges", query, [("idempotency-key", key)])
+  if first.status == 507 { return false }
+  receipt = json.parse(first.body)
+  id = receipt.at("id").text()
+  _ = call(gateway, "POST", "/allowances/gus/charges/{id}/settlement", `{"counts":{}}`, 200)
+
+  again = send(gateway, "POST", "/allowances/gus/fitted-charges", query, [("idempotency-key", key)])
+  left = json.parse(call(gateway, "GET", "/allowances/gus", "", 200)).at("available").int()
+  if left != receipt.at("available").int() { panic("a refund or a repeat changed the balance") }
+  if again.status == 201 and again.body == first.body { return false }
+  if again.status != 409 or json.parse(again.body).at("error").text() != "already_done" {
+    panic("a repeat got {again.status}, and neither the first receipt nor already_done")
+  }
+
+  true
+}
+
 fn main() {
   server = built.start([exec.Variable { name: "STET_MEMORY", value: "256M" }])
   (operator, gateway) = (built.operator(), built.gateway())
@@ -45,14 +68,25 @@ fn main() {
   // One who pays for every field can fill it. A charge is then refused, and takes nothing.
   _ = call(operator, "PUT", "/allowances/max", `{"ceiling":100000000,"refill_per_hour":0}`, 201)
   _ = call(operator, "PUT", "/allowances/fay", `{"ceiling":9,"refill_per_hour":0}`, 201)
+  _ = call(operator, "PUT", "/schemas/minimum", minimum_schema, 201)
+  _ = call(operator, "PUT", "/allowances/gus", `{"ceiling":10000,"refill_per_hour":0}`, 201)
+  if check_settled_receipt(gateway, "settled") { panic("a receipt was forgotten with memory free") }
+
   paid_query = wide_query("paid")
-  var accepted = 0
+  var accepted = 0, forgotten = 0
   loop {
     status = send(gateway, "POST", "/allowances/max/charges", paid_query).status
     if status == 507 { break }
     if status != 201 { panic("expected 201 or 507, and got {status}") }
     accepted += 1
     if accepted % 10 == 0 { check_repeated_receipt(gateway, "key-{accepted}") }
+    if accepted % 10 == 5 and check_settled_receipt(gateway, "settled-{accepted}") {
+      forgotten += 1
+    }
+  }
+
+  if forgotten == 0 {
+    panic("no settled receipt was repeated with memory half full")
   }
 
   left = json.parse(call(gateway, "GET", "/allowances/max", "", 200)).at("available").int()

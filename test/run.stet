@@ -13,13 +13,14 @@ data Settlement is Json { actual_cost: Int, available: Int }
 const ceiling = 100_000_000
 
 // Just under 1 MiB. Each of a Node's fields is a list of Nodes.
-fn largest_schema() -> Text {
+fn largest_schema(minimum: Int = 0) -> Text {
   list = `{"cost":1,"record_type":"Node","max_page_size":1000000}`
   `{"fields":{`
     + members(1, list)
     + `},"types":{"Node":{"cost":1,"fields":{`
     + members(16_000, list)
-    + "}}}}"
+    + `}}},"minimum_charge":`
+    + "{minimum}}"
 }
 
 // Puts leaves below 31 levels. With 2,300 unmarked ones, a query is just under 64 KiB.
@@ -68,6 +69,18 @@ fn main() {
     api.post_json<FittedReceipt>("/allowances/bo/fitted-charges", marked_query(99_999, 1_000))
   if fitted.cost != points or fitted.request.text() != marked_query(999, 500) {
     panic("the fitted version is wrong")
+  }
+
+  // With the largest minimum, that version costs all of Cy's points, and none comes back.
+  _ = call(api, "PUT", "/schemas/graph", largest_schema(minimum: 1_000_000), 200)
+  _ = call(api, "PUT", "/allowances/cy", `{"ceiling":1000000,"refill_per_hour":0}`, 201)
+  least = api.post_json<Receipt>("/allowances/cy/fitted-charges", marked_query(999, 500))
+  kept = api.post_json<Settlement>(
+    "/allowances/cy/charges/{least.id}/settlement",
+    `{"counts":{"f0":{"count":0}}}`,
+  )
+  if least.cost != 1_000_000 or kept != (Settlement { actual_cost: 1_000_000, available: 0 }) {
+    panic("the minimum wasn't kept")
   }
 
   if exec.stop(server, :term, 10s) is not :exited(0) { panic("the server didn't stop cleanly") }
