@@ -84,6 +84,9 @@ gateway 127.0.0.1:8080/allowances/ann/fitted-charges --json '{"schema": "shop", 
 - **Costs.** A field's `cost` is paid each time that it's fetched, and a type's for each record. A
   field with a `record_type` is one record, or a list if it has a `max_page_size`. So one fetch costs
   at most `field cost + page size × (type cost + the fields selected from it)`.
+- **A minimum.** A schema may have a `minimum_charge` beside its `fields` and `types`, as in
+  `"minimum_charge": 10`. A request is then quoted the larger of that and what its fields cost, and
+  isn't refunded below it. The costliest branch still shows the fields' own costs.
 - **Requests.** Every list needs a `page_size`. To ask for a field twice, give it another key, as in
   `"recent": {"field": "orders", "page_size": 5}`.
 - **Marks.** A list's `min_page_size` is the least page that's any use, and is 1 by default. A field
@@ -109,11 +112,12 @@ library on trust.
 **Proved for every schema, request and allowance:**
 - A request is priced if and only if it fits its schema, and its least pages are on lists and within
   their page sizes. Every field in it is priced, with its own page size and the schema's costs, by
-  the formula above, whatever its marks.
+  the formula above, whatever its marks. Its quote is the larger of their total and the schema's
+  minimum charge.
 - The quote is never below the actual cost of counts that respect the page sizes.
 - A request is charged whole if and only if its quote is affordable and its caller is under the limit on
   unpaid fields, and then exactly that. The receipt has the cost, the balance that's left and the
-  expiry that was saved. A refusal takes no points.
+  expiry that was saved, and the charge keeps its schema's minimum. A refusal takes no points.
 - A refusal has the cost, the balance, the costliest branch with its costs, and the shortest wait in
   whole seconds after which refilling pays for the request. How its paths are spelled is only tested.
 - A suggested request fits the schema, is quoted at the suggested cost, and fits the allowance as it
@@ -124,12 +128,13 @@ library on trust.
 - Fitting picks the whole request if that's affordable, or else a permitted version that is. It only
   refuses if there's none, and then the wait is the shortest that pays for `least_cost`.
 - A fitted charge takes exactly the quote of the request that its receipt says to run, and is saved
-  with just that request's fields and pages. It's made if and only if that's still affordable and,
-  if it was cut, still costs the same.
+  with just that request's fields and pages, and its schema's minimum. It's made if and only if
+  that's still affordable and, if it was cut, still costs the same.
 - The JSON of a receipt or a refusal says what was decided.
 - A charge can be settled if and only if it's open and the counts respect its pages. That refunds
   exactly the unused part, up to the ceiling, closes the charge, and gives the right `quoted_cost`,
-  `actual_cost`, `refunded` and `available`.
+  `actual_cost`, `refunded` and `available`. The actual cost is the larger of what the counts cost and
+  the charge's minimum, so the caller has paid at least that minimum even after the refund.
 - Charging and settling leave every other allowance, open charge and schema alone.
 - An allowance is never above its ceiling or below zero. It refills at exactly its rate, however
   often it's used, as long as the clock doesn't go back.
@@ -142,12 +147,14 @@ library on trust.
 - Apart from its refill, an allowance gains no more than its own unexpired charges that close in the
   same change. It loses points only to its own new charges or to a lower ceiling, and its refill is
   never put off.
+- When a charge closes, its caller gets back no more than its cost less its minimum.
 
 It's also proved that no route or job works out a suggestion or a costliest branch while other
 writes wait.
 
 **Only tested:**
 - Sign-in, and reading requests and counts from JSON, which includes a suggestion that's sent back.
+- Reading a schema's minimum charge from JSON, and showing it unless it's 0.
 - That each handler passes on the right caller, request and time, and the rest of the replies:
   errors, headers, balances, lists, and the JSON of quotes and settlements. src/model.tests compares
   the whole server with a plain model.
@@ -155,7 +162,7 @@ writes wait.
   that none could be larger. src/ledger.tests compares that with a slow model.
 - That a request is fitted again if its points have gone, that its caller's other charges can't keep
   it waiting, and that fitting doesn't slow other callers. Also a receipt that's written again for a
-  retry.
+  retry, and that a retry charges nothing once its receipt has been forgotten.
 - That a charge is forgotten when it expires and no sooner, and what happens when the clock is set
   back.
 - Requests that arrive together, retries, a full memory, and surviving crashes and disk faults.
