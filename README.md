@@ -106,8 +106,11 @@ NOTES.md has the limits and the finer rules.
 ## What's proved, and what's tested
 
 The proofs start from a request that has been read from its JSON, and the time that they're given.
-They cover calls that return, so they don't rule out a 500, and they take the store and the JSON
-library on trust.
+They take the store and the JSON library on trust. They cover what the server decides, so a call can
+still fail with a 500, or be turned away because the server is busy or full.
+
+A charge has *unpaid fields* if it has more fields than it costs in points. A caller whose open
+charges have 100,000 of them is *at the limit*.
 
 **Proved for every schema, request and allowance:**
 - A request is priced if and only if it fits its schema, and its least pages are on lists and within
@@ -115,9 +118,9 @@ library on trust.
   the formula above, whatever its marks. Its quote is the larger of their total and the schema's
   minimum charge.
 - The quote is never below the actual cost of counts that respect the page sizes.
-- A request is charged whole if and only if its quote is affordable and its caller is under the limit on
-  unpaid fields, and then exactly that. The receipt has the cost, the balance that's left and the
-  expiry that was saved, and the charge keeps its schema's minimum. A refusal takes no points.
+- An ordinary charge is made if and only if its quote is affordable and its caller isn't at the limit.
+  It takes exactly the quote, and a refusal takes nothing. The receipt has the cost, the balance
+  that's left and the expiry that was saved, and the charge keeps its schema's minimum.
 - A refusal has the cost, the balance, the costliest branch with its costs, and the shortest wait in
   whole seconds after which refilling pays for the request. How its paths are spelled is only tested.
 - A suggested request fits the schema, is quoted at the suggested cost, and fits the allowance as it
@@ -125,11 +128,12 @@ library on trust.
   permitted version would fit.
 - No permitted version costs less than `least_cost`, and there's a suggestion if and only if the
   balance is at least that.
-- Fitting picks the whole request if that's affordable, or else a permitted version that is. It only
-  refuses if there's none, and then the wait is the shortest that pays for `least_cost`.
+- For a caller who isn't at the limit, fitting picks the whole request if that's affordable, or else a
+  permitted version that is. It only refuses if there's none, and then the wait is the shortest that
+  pays for `least_cost`.
 - A fitted charge takes exactly the quote of the request that its receipt says to run, and is saved
-  with just that request's fields and pages, and its schema's minimum. It's made if and only if
-  that's still affordable and, if it was cut, still costs the same.
+  with just that request's fields and pages, and its schema's minimum. It's only made if that's still
+  affordable and, if it was cut, still costs the same.
 - The JSON of a receipt or a refusal says what was decided.
 - A charge can be settled if and only if it's open and the counts respect its pages. That refunds
   exactly the unused part, up to the ceiling, closes the charge, and gives the right `quoted_cost`,
@@ -143,26 +147,30 @@ library on trust.
 - Only someone who's signed in as an operator changes prices or limits.
 - A saved schema declares every type that it uses.
 - Each new charge is taken from its caller's allowance, and an open charge is never edited.
-- No charge is opened for a caller who's at the limit on unpaid fields. Counting those is only tested.
+- No charge is opened for a caller who's at the limit. Counting their unpaid fields is only tested.
+  The limit is on fields, and not on memory, which one caller can still fill (see REVIEWS.md).
 - Apart from its refill, an allowance gains no more than its own unexpired charges that close in the
   same change. It loses points only to its own new charges or to a lower ceiling, and its refill is
-  never put off.
+  never put off. This leaves out an operator's making or removing an allowance.
 - When a charge closes, its caller gets back no more than its cost less its minimum.
 
-It's also proved that no route or job works out a suggestion or a costliest branch while other
-writes wait.
+It's also proved that suggestions and costliest branches are worked out while reading the store, and
+never while changing it, which every write would wait for. A caller's own charges may still wait
+while one of theirs is fitted.
 
 **Only tested:**
 - Sign-in, and reading requests and counts from JSON, which includes a suggestion that's sent back.
-- Reading a schema's minimum charge from JSON, and showing it unless it's 0.
+- That schemas, their minimum charges and callers' limits are saved and shown as the operator sent them.
 - That each handler passes on the right caller, request and time, and the rest of the replies:
   errors, headers, balances, lists, and the JSON of quotes and settlements. src/model.tests compares
   the whole server with a plain model.
 - Which permitted version is suggested: the optional fields that stay, which pages are cut first, and
   that none could be larger. src/ledger.tests compares that with a slow model.
+- That the version that fitting picks is then charged, and that a fitted charge that's refused takes
+  nothing.
 - That a request is fitted again if its points have gone, that its caller's other charges can't keep
-  it waiting, and that fitting doesn't slow other callers. Also a receipt that's written again for a
-  retry, and that a retry charges nothing once its receipt has been forgotten.
+  overtaking it, and that fitting doesn't slow other callers.
+- That a retry gets the first receipt, and charges nothing even if that has been forgotten.
 - That a charge is forgotten when it expires and no sooner, and what happens when the clock is set
   back.
 - Requests that arrive together, retries, a full memory, and surviving crashes and disk faults.
