@@ -6,7 +6,7 @@ import uuid
 import web
 import ./built { call, members, send }
 
-const shop = """
+pub const shop = """
   \{"minimum_charge": 10,
   "fields": \{"customers": \{"cost": 2, "record_type": "Customer", "max_page_size": 100}},
   "types": \{"Customer": \{"cost": 1}}}
@@ -31,13 +31,13 @@ pub fn pages(count: Size) -> Job {
   }
 }
 
-const connections = 32
+pub const connections = 32
 
-fn start(memory: Str) -> exec.Child {
+pub fn start(memory: Str) -> exec.Child {
   built.start([exec.Variable { name: "STET_MEMORY", value: memory }])
 }
 
-fn set_ceiling(caller: Str, ceiling: Int) {
+pub fn set_ceiling(caller: Str, ceiling: Int) {
   limits: Text = "\{\"ceiling\":{ceiling},\"refill_per_hour\":0}"
   _ = call(built.operator(), "PUT", "/allowances/{caller}", limits, 201)
 }
@@ -66,14 +66,26 @@ fn charge_until_full(caller: Str, job: Job) -> List<Text> {
   made.flat_map(ids => ids)
 }
 
-fn settle(gateway: web.Client, caller: Str, id: Str, job: Job, key: Str) -> web.Response {
+fn settle(gateway: web.Client, caller: Str, id: Str, job: Job, key: Str?) -> web.Response {
   path: Url = "/allowances/{caller}/charges/{id}/settlement"
-  send(gateway, "POST", path, job.counts, [("idempotency-key", key)])
+  sent = key else return send(gateway, "POST", path, job.counts)
+  send(gateway, "POST", path, job.counts, [("idempotency-key", sent)])
 }
 
 fn expect_refund(reply: web.Response, job: Job) {
   if reply.status != 200 { panic("a settlement got {reply.status}") }
   if json.parse(reply.body).at("refunded").int() != job.refund { panic("a refund is wrong") }
+}
+
+// Settles these charges from every connection at once. Each has to be refunded at its first try.
+pub fn settle_all(caller: Str, ids: [Text], job: Job, has_keys: Bool) {
+  _ = tasks.map_index(connections, first => {
+    gateway = built.gateway()
+    for at in first..ids.size by connections {
+      key = if has_keys { some(new_key()) } else { none }
+      expect_refund(settle(gateway, caller, ids[at], job, key), job)
+    }
+  })
 }
 
 // Bob has 20 open charges when Ann's fill the memory, and hers are settled first. To save time, Max
@@ -97,13 +109,7 @@ pub fn check_refunds(memory: Str, wide_charges: Size) {
 
   anns = charge_until_full("ann", page)
   Log.line("{anns.size} small charges filled the memory")
-  _ = tasks.map_index(connections, first => {
-    own = built.gateway()
-    for at in first..anns.size by connections {
-      expect_refund(settle(own, "ann", anns[at], page, new_key()), page)
-    }
-  })
-
+  settle_all("ann", anns, page, has_keys: true)
   expect_available("ann", 1_000_000_000 - 10 * anns.size)
   for id in bobs {
     key = new_key()
