@@ -24,6 +24,7 @@ None.
 11. Every request that I'm charged for costs me at least its minimum charge, even after its refund.
 12. Under a schema with no minimum charge, every answer goes by the costs of its fields and types
     alone, and the schema is shown without one.
+13. However full the memory is, I can settle my open charge and get my refund, and only once.
 
 ## Other rules
 - A schema's `minimum_charge` is for a request as a whole. A quote is the larger of that and what the

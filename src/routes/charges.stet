@@ -299,5 +299,14 @@ fn settle(
 ) -> Response {
   database.write(request, gateway, (state, tx) => {
     http.json_of(200, ledger.settle(edit state, caller, id, outcome.counts, tx.now))
-  })
+  }) catch error.Error { status: 507, .. } {
+    // A key can take more memory than closing its charge frees, and a plain change saves none. The
+    // refund still happens only once, since a repeat finds no open charge.
+    settlement = database.change(gateway, (state, tx) => {
+      tx.allow_when_full()
+      ledger.settle(edit state, caller, id, outcome.counts, tx.now)
+    })
+
+    http.json_of(200, settlement)
+  }
 }

@@ -105,7 +105,9 @@ pub fn check_refunds(memory: Str, wide_charges: Size) {
 
   expect_available("bob", 7_960)
   wide = pages(1_300)
-  for _ in 0..wide_charges { _ = call(gateway, "POST", "/allowances/max/charges", wide.query, 201) }
+  for _ in 0..wide_charges {
+    _ = call(gateway, "POST", "/allowances/max/charges", wide.query, 201)
+  }
 
   anns = charge_until_full("ann", page)
   Log.line("{anns.size} small charges filled the memory")
