@@ -83,7 +83,13 @@ None.
   That cost is what was charged, so a minimum charge pays for fields too. A caller at rule 9's limit
   gets 429 `too_many_open_charges` for any request, with no suggestion, until enough of their charges
   are settled or expire.
-- Only allowances limit the fields that are paid for. When memory is nearly full, new charges get 507.
+- Only allowances limit the fields that are paid for.
+- Memory counts as full once data takes 70% of its limit, which keeps room for settlements to work in.
+  A charge that would have been made then gets 507, and a settlement's key isn't remembered.
+- Settlements with long counts take turns. One that's still waiting after 30 seconds gets 503, and its
+  charge stays open.
+- Bodies and replies of over 64 KiB share a 32nd of the memory limit, or 2 MiB if that's more. Beyond
+  that, such a body waits, and a read with such a reply gets 503.
 - With no minimum charge, a request of free fields costs nothing, so nothing limits how often it's
   sent. Its idempotency key takes memory for ten minutes. An operator avoids that by setting a minimum.
 - A receipt with an idempotency key is kept for ten minutes, unless it's over 2,000 bytes and memory is

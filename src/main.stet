@@ -13,6 +13,7 @@ import ./costliest
 import ./ledger
 import ./routes/allowances
 import ./routes/charges
+import ./routes/room
 import ./routes/schemas
 import ./shrink
 import ./state { database }
@@ -36,6 +37,7 @@ pub fn main() {
   tokens = access.read_tokens()
   http_config = http.Config {
     max_body: 1 << 20,
+    max_body_memory: room.for_bodies(),
     staff_role: access.operator_role,
     logged_params: ["name", "caller", "id"],
   }

@@ -1,6 +1,7 @@
 // Runs generated actions on the whole server and on a plain model of NOTES.md, and compares every
 // reply and balance. The proofs stop at the handlers, so this is what shows that each one passes on
 // the right caller, request and time.
+import runtime
 import server/scenarios { Reply, power_loss, start, wait }
 import ./samples { shop_json, tags_query }
 import ./scenes { gateway, operator, set_limits, with_server }
@@ -18,7 +19,8 @@ type Action =
   | set_minimum(Some)
   | submit(Caller, extra_tags: Some)
   | fit(Caller, least_tags: Some, extra_tags: Some)
-  | settle(Caller, charges_ago: Few, tags: Some)
+  | settle(Caller, charges_ago: Few, tags: Some, has_key: Bool)
+  | set_memory(is_full: Bool)
   | wait(minutes: Some)
   | lose_power
 
@@ -33,6 +35,8 @@ fn Prices.of(self, tags: Int) -> Int { max(1 + tags * @tag_cost, @minimum) }
 
 data Model {
   minute: Int = 0,
+  is_memory_full: Bool = false,
+  keys_used: Int = 0,
   prices: Prices = Prices {},
   accounts: Map<Caller, Account> = Map(),
   charges: List<Paid> = [],
@@ -59,7 +63,11 @@ fn Model.take_action(edit self, action: Action) {
     :set_minimum(minimum) => @set_prices(Prices { ..@prices, minimum })
     :submit(caller, extra_tags) => @submit(caller, 1 + extra_tags)
     :fit(caller, least, extra_tags) => @fit(caller, 1 + least, 1 + least + extra_tags)
-    :settle(caller, charges_ago, tags) => @settle(caller, @charges.size - 1 - charges_ago, tags)
+    :settle(caller, ago, tags, has_key) => @settle(caller, @charges.size - 1 - ago, tags, has_key)
+    :set_memory(is_full) => {
+      runtime.simulate_memory_shortage(is_full)
+      @is_memory_full = is_full
+    }
     :wait(minutes) => {
       wait(1m * minutes)
       @minute += minutes
@@ -92,6 +100,11 @@ fn Model.submit(edit self, caller: Caller, tags: Int) {
     return
   }
 
+  if cost <= account.points and @is_memory_full {
+    expect reply.status() == 507
+    return
+  }
+
   if cost <= account.points {
     account.points -= cost
     expect reply.status() == 201
@@ -117,6 +130,11 @@ fn Model.fit(edit self, caller: Caller, least: Int, asked: Int) {
 
   var tags = asked
   while tags >= least and @prices.of(tags) > account.points { tags -= 1 }
+
+  if tags >= least and @is_memory_full {
+    expect reply.status() == 507
+    return
+  }
 
   if tags >= least {
     account.points -= @prices.of(tags)
@@ -156,10 +174,16 @@ fn expect_refusal(reply: Reply, account: Account, cost: Int, prices: Prices) {
   }
 }
 
-fn Model.settle(edit self, caller: Caller, at: Int, tags: Int) {
+fn Model.settle(edit self, caller: Caller, at: Int, tags: Int, has_key: Bool) {
   edit paid = @charges.get(at) else return
   counts = `{"counts":{"tags":{"count":` + "{tags}}}}"
-  reply = gateway().post("/allowances/{caller.name}/charges/{paid.id}/settlement", counts)
+  var client = gateway()
+  if has_key {
+    @keys_used += 1
+    client = client.with_header("idempotency-key", "{@keys_used}")
+  }
+
+  reply = client.post("/allowances/{caller.name}/charges/{paid.id}/settlement", counts)
   if paid.caller != caller or not paid.is_open or @minute >= paid.minute + 10 {
     expect reply.status() == 404
   } else if tags > paid.tags {

@@ -5,6 +5,7 @@ import server/http { Request, Response }
 import server/jobs
 import server/saved_state { Tx }
 import server/verbs { Verbs }
+import ./room
 import ./turns
 import ../access { Gateway }
 import ../cost { Branch, Points }
@@ -83,7 +84,7 @@ fn quote_for(state: State, query: Query) -> Quote {
 fn charge(gateway: Gateway, request: Request, caller: CallerId, query: Query) -> Response {
   follow_clock_back(gateway, caller)
   loop {
-    response = turns.together(caller, () => database.write(request, gateway, (state, tx) => {
+    response = turns.together(caller, () => room.write(request, gateway, (state, tx) => {
       receipt = ledger.charge(edit state, caller, tx.new_id(), query, tx.now) else {
         tx.rollback()  // so that this request may write again
         return http.empty(429)
@@ -136,7 +137,7 @@ fn current_fit(request: Request, caller: Str, query: Query) -> Fit {
 // the same idempotency key may be what spent the points, and its receipt is then the answer.
 fn try_fit(gateway: Gateway, request: Request, caller: Str, query: Query, fit: Fit) -> Response? {
   repeat_key = request.header("idempotency-key").map(key => "{gateway.id}:{key}")
-  response = database.write(request, gateway, (state, tx) => {
+  response = room.write(request, gateway, (state, tx) => {
     take_fit(edit state, caller, tx.new_id(), query, fit, tx.now, repeat_key) else {
       tx.rollback()  // so that this request may write again
       http.empty(429)
@@ -295,9 +296,20 @@ fn settle(
   request: Request,
   caller: CallerId,
   id: Str,
+  body: http.Body,
+  outcome: http.Later<Outcome>,
+) -> Response {
+  room.for_counts(body.bytes.size, () => close_charge(gateway, request, caller, id, outcome.read()))
+}
+
+fn close_charge(
+  gateway: Gateway,
+  request: Request,
+  caller: Str,
+  id: Str,
   outcome: Outcome,
 ) -> Response {
-  database.write(request, gateway, (state, tx) => {
+  room.write(request, gateway, (state, tx) => {
     http.json_of(200, ledger.settle(edit state, caller, id, outcome.counts, tx.now))
   }) catch error.Error { status: 507, .. } {
     // A key can take more memory than closing its charge frees, and a plain change saves none. The
