@@ -1,7 +1,7 @@
 // Scenes about idempotency keys.
 import runtime
 import tasks
-import server/scenarios { Reply, TestClient, kill, start }
+import server/scenarios { Reply, TestClient, anonymous, kill, start }
 import ../scenes { available, gateway, operator, set_limits, with_server }
 
 with scenarios
@@ -21,10 +21,15 @@ const shop_json = """
 const page = `{"schema":"shop","fields":{"customers":{"page_size":100}}}`
 const counts = `{"counts":{"customers":{"count":1}}}`
 
+const api_json = `{"fields":{"free":{"cost":0},"dear":{"cost":1000000}}}`
+const free_request = `{"schema":"api","fields":{"free":{},"dear":{"optional":true}}}`
+
 fn with_shop(scene: fn()) {
   with_server(() => {
     expect operator().put("/schemas/shop", shop_json).status() == 201
+    expect operator().put("/schemas/api", api_json).status() == 201
     expect set_limits("ann", 1_000, 0).status() == 201
+    expect set_limits("eve", 0, 0).status() == 201
     scene()
   })
 }
@@ -94,5 +99,70 @@ test "whatever fails in a full memory, an acknowledged refund is kept, and isn't
     _ = keyed("first").post(settlement, counts)
     runtime.simulate_memory_shortage(false)
     expect available("ann") == 888
+  })
+}
+
+fn key_of(bytes: Size) -> Text { "k".repeat(bytes) }
+
+fn expect_too_long(reply: Reply) {
+  expect reply.status() == 400 and reply.text_at("error") == "idempotency_key_too_long"
+}
+
+test "a settlement with a key of 255 bytes is repeated, even after a restart" {
+  with_shop(() => {
+    (settlement, client) = (open_page(), keyed(key_of(255)))
+    first = client.post(settlement, counts).body
+    expect first == `{"quoted_cost":102,"actual_cost":10,"refunded":92,"available":990}`
+    expect client.post(settlement, counts).body == first
+    kill()
+    start([])
+    expect client.post(settlement, counts).body == first
+    expect available("ann") == 990
+  })
+}
+
+test "a free fitted charge may have a key of 255 bytes, and no more" {
+  with_shop(() => {
+    path = "/allowances/eve/fitted-charges"
+    receipt = keyed(key_of(255)).post(path, free_request)
+    expect receipt.status() == 201 and receipt.int_at("cost") == 0
+    expect receipt.json_at("request") == `{"schema":"api","fields":{"free":{}}}`
+    expect keyed(key_of(255)).post(path, free_request).body == receipt.body
+    for bytes in [256, 8_000, 9_000] {
+      expect_too_long(keyed(key_of(bytes)).post(path, free_request))
+    }
+  })
+}
+
+test "a long key is refused whatever the balance is, but after sign-in, and not on a quote" {
+  with_shop(() => {
+    client = keyed(key_of(256))
+    path = "/allowances/{each("ann", "eve")}/{each("charges", "fitted-charges")}"
+    expect_too_long(client.post(path, page))
+    expect available("ann") == 1_000
+    expect client.post("/quotes", page).int_at("cost") == 102
+    expect anonymous().with_header("idempotency-key", key_of(256)).post(path, page).status() == 401
+  })
+}
+
+test "a settlement with a long key leaves its charge open" {
+  with_shop(() => {
+    settlement = open_page()
+    expect_too_long(keyed(key_of(256)).post(settlement, counts))
+    expect available("ann") == 898
+    expect keyed("short").post(settlement, counts).int_at("available") == 990
+  })
+}
+
+test "an operator's write with a long key changes nothing" {
+  with_shop(() => {
+    client = operator().with_header("idempotency-key", key_of(256))
+    limits = `{"ceiling":5,"refill_per_hour":0}`
+    for (path, body) in [("/schemas/shop", api_json), ("/allowances/ann", limits)] {
+      shown = operator().get(path).body
+      expect_too_long(client.put(path, body))
+      expect_too_long(client.delete(path))
+      expect client.get(path).body == shown
+    }
   })
 }
