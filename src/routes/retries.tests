@@ -1,7 +1,9 @@
 // Scenes about idempotency keys.
 import runtime
 import tasks
-import server/scenarios { Reply, TestClient, anonymous, kill, start }
+import server/scenarios {
+  Reply, TestClient, anonymous, fill_in_path, kill, served_routes, start, stored_rows,
+}
 import ../scenes { available, gateway, operator, set_limits, with_server }
 
 with scenarios
@@ -164,5 +166,44 @@ test "an operator's write with a long key changes nothing" {
       expect_too_long(client.delete(path))
       expect client.get(path).body == shown
     }
+  })
+}
+
+// Returns a body that a route with this pattern accepts.
+fn body_for(method: Str, pattern: Str) -> Str {
+  if method is "GET" | "DELETE" { return "" }
+  if pattern == "/schemas/:name" { return api_json }
+  if pattern == "/allowances/:caller" { return `{"ceiling":5,"refill_per_hour":0}` }
+  if pattern.ends_with("/settlement") { counts } else { page }
+}
+
+// It finds the routes by itself. Ann can pay for a page, Bo for a cut one, and Eve for neither.
+test "every write refuses a long key and saves nothing, and every read ignores one" {
+  set_time_limit(5m)
+  with_shop(() => {
+    _ = set_limits("bo", 50, 0)
+    id = gateway().post("/allowances/ann/charges", page).text_at("id")
+    saved = stored_rows()
+
+    // Bytes count as they're sent, with any quotes or escapes.
+    key = each(key_of(256), key_of(30_000), "é".repeat(128), "\"{key_of(254)}\"", "%6b".repeat(86))
+    for (method, pattern) in served_routes() {
+      body = body_for(method, pattern)
+      for path in fill_in_path(pattern, ["ann", "bo", "eve", "shop", id]) {
+        reply = operator().with_header("idempotency-key", key).call(method, path, body)
+        if method == "GET" or path == "/quotes" {
+          expect reply.body == operator().call(method, path, body).body
+          continue
+        }
+
+        expect_too_long(reply)
+        stranger = anonymous().with_header("idempotency-key", key)
+        expect stranger.call(method, path, body).status() == 401
+        expect keyed(key).call(method, path, body).status()
+          == if method == "POST" { 400 } else { 403 }
+      }
+    }
+
+    expect stored_rows() == saved
   })
 }

@@ -48,7 +48,7 @@ fn expect_available(caller: Str, points: Int) {
   if available != points { panic("expected {points} points, and found {available}") }
 }
 
-fn new_key() -> Text { "{uuid.v4(Random.bytes(16))}" }
+pub fn new_key() -> Text { "{uuid.v4(Random.bytes(16))}" }
 
 // Returns the ids of the charges that were made before each connection got 507.
 fn charge_until_full(caller: Str, job: Job) -> List<Text> {
