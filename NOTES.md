@@ -25,6 +25,8 @@ None.
 12. Under a schema with no minimum charge, every answer goes by the costs of its fields and types
     alone, and the schema is shown without one.
 13. However full the memory is, I can settle my open charge and get my refund, and only once.
+14. Whether my idempotency key is accepted never depends on my balance, or on whether my request is
+    cut.
 
 ## Other rules
 - A schema's `minimum_charge` is for a request as a whole. A quote is the larger of that and what the
@@ -92,6 +94,9 @@ None.
   that, such a body waits, and a read with such a reply gets 503.
 - With no minimum charge, a request of free fields costs nothing, so nothing limits how often it's
   sent. Its idempotency key takes memory for ten minutes. An operator avoids that by setting a minimum.
+- A write's key is checked after its route, sign-in and role, and before the names in its path and its
+  body. Any quotes count towards its 255 bytes. A charge that was saved with a longer one can still be
+  settled.
 - A receipt with an idempotency key is kept for ten minutes, unless it's over 2,000 bytes and memory is
   half full. Such a receipt is still repeated while its charge is open. Once that's settled, a repeat
   gets 409 `already_done`, and charges nothing.

@@ -98,6 +98,8 @@ gateway 127.0.0.1:8080/allowances/ann/fitted-charges --json '{"schema": "shop", 
 - **Settle every charge,** even a free one. A caller who leaves too many cheap ones open gets 429
   `too_many_open_charges`.
 - **Retries.** A write that repeats an `idempotency-key` header within ten minutes isn't done again.
+  A key may have 255 bytes at most. Any write with a longer one gets 400 `idempotency_key_too_long`,
+  and changes nothing. Quotes and other reads ignore the header.
 - **A full memory** gives new charges 507, but doesn't refuse settlements, with or without a key. If
   there was no room to remember a settlement's key, its repeat gets 404, as any settled charge does,
   and refunds nothing. Otherwise a repeat gets the first reply.

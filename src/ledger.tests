@@ -153,3 +153,12 @@ test "a cut request's receipt can be written again from its charge, until that e
   expect repeat(state, "other:key", query, now) is none
   expect repeat(state, "edge:key", query, now + 10m) is none
 }
+
+test "a charge that an earlier release saved with a long key can be settled" {
+  (query, now) = (json.decode<Query>(samples.tags_query(59).replace("shop", "api")), Moment.epoch())
+  var state = state_with(json.decode<Schema>(samples.shop_json), 100)
+  _ = charge(edit state, "ann", "id", query, now, "k".repeat(8_000))
+
+  counts = json.decode<Map<Name, Counted>>(`{"tags":{"count":9}}`)
+  expect settle(edit state, "ann", "id", counts, now).available == 90
+}

@@ -13,6 +13,7 @@ import ./costliest
 import ./ledger
 import ./routes/allowances
 import ./routes/charges
+import ./routes/keys
 import ./routes/room
 import ./routes/schemas
 import ./shrink
@@ -60,6 +61,7 @@ pub fn main() {
         http.coded_errors,
         add_routes,
         store: database.upkeep(),
+        order: keys.Limited {},
       )
     })
   }

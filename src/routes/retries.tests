@@ -207,3 +207,12 @@ test "every write refuses a long key and saves nothing, and every read ignores o
     expect stored_rows() == saved
   })
 }
+
+test "a long key can't hide behind a second one" {
+  with_shop(() => {
+    route = each("charges", "fitted-charges")
+    var call = keyed("short").new_request("POST", "/allowances/ann/{route}", page)
+    call.headers.push(("idempotency-key", key_of(256)))
+    expect call.send().status() == 400 and available("ann") == 1_000
+  })
+}
