@@ -50,6 +50,9 @@ None.
   - If it's then put forward again, a caller who submitted in between is refilled for the whole step.
   - Open charges last longer by as much as the step, and count towards rule 9 meanwhile.
   - For a step of under a minute, a balance or a refusal may show less than can be charged.
+- A clock that steps forward counts as time that has passed. Allowances refill for the whole step, and
+  open charges and idempotency keys expire that much sooner. So a refund may be lost, and a retry may
+  be charged again.
 - A charge is settled at the prices and the minimum that it was quoted, even if its schema has changed
   or gone.
 - A charge that expires stands in full. Settling one that's expired or already settled gets 404, and

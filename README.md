@@ -17,6 +17,10 @@ Each of those settings lists `name:token` pairs, with commas between them. It li
 `PORT` (127.0.0.1:8080), and keeps its data in the folder `DATA` (data). Set `HOSTS` to its names if
 it's called by any. Callers' names appear in its log, so don't name them by a secret.
 
+**Correct the machine's clock gradually.** It decides refills and expiries, so a step either way can
+cost callers points or give some away. After a step forward, a charge that was just made may be too
+old to settle, and its retry is then charged again.
+
 ## An example
 
 ```sh
@@ -177,5 +181,5 @@ while one of theirs is fitted.
   overtaking it, and that fitting doesn't slow other callers.
 - That a retry gets the first receipt, and charges nothing even if that has been forgotten.
 - That a charge is forgotten when it expires and no sooner, and what happens when the clock is set
-  back.
+  back or forward.
 - Requests that arrive together, retries, a full memory, and surviving crashes and disk faults.

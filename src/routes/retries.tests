@@ -2,7 +2,7 @@
 import runtime
 import tasks
 import server/scenarios {
-  Reply, TestClient, anonymous, fill_in_path, kill, served_routes, start, stored_rows,
+  Reply, TestClient, anonymous, fill_in_path, kill, move_clock, served_routes, start, stored_rows,
 }
 import ../scenes { available, gateway, operator, set_limits, with_server }
 
@@ -214,5 +214,16 @@ test "a long key can't hide behind a second one" {
     var call = keyed("short").new_request("POST", "/allowances/ann/{route}", page)
     call.headers.push(("idempotency-key", key_of(256)))
     expect call.send().status() == 400 and available("ann") == 1_000
+  })
+}
+
+test "a clock that steps an hour forward ends an open charge, and forgets its key" {
+  with_shop(() => {
+    receipt = keyed("first").post("/allowances/ann/charges", page)
+    expect receipt.int_at("available") == 898
+    move_clock(1h)
+    expect gateway().post(settlement_of(receipt), counts).status() == 404
+    again = keyed("first").post("/allowances/ann/charges", page)
+    expect again.status() == 201 and again.int_at("available") == 796
   })
 }
