@@ -1,7 +1,11 @@
 # Notes
 
 ## Open questions
-None.
+- Should an operator's additions get 507 as soon as new charges do? They still work then, so that an
+  operator can act on a full memory, but they take the room that rule 13 relies on. After 22,000 new
+  allowances in a full 256 MB, settlements with 1 MB of counts got 503, and those with 50 KB worked.
+- Should the server refuse to start with under 256 MB? Rule 13 isn't sure below that. In a full 64 MB,
+  a few wide settlements were refused, and in 32 MB a few small ones.
 
 ## Rules that must always hold
 1. A quote is never below the actual cost of a result that respects the page sizes.

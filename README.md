@@ -17,6 +17,24 @@ Each of those settings lists `name:token` pairs, with commas between them. It li
 `PORT` (127.0.0.1:8080), and keeps its data in the folder `DATA` (data). Set `HOSTS` to its names if
 it's called by any. Callers' names appear in its log, so don't name them by a secret.
 
+**Give a `minimum_charge` to any schema that allows a free request.** No allowance limits how often a
+free request is sent, and each one's idempotency key and receipt take memory for ten minutes, even
+once it's settled. So a caller with no points can fill the memory, and then everyone's charges get 507.
+
+**Set the memory limit with `STET_MEMORY`,** as in `STET_MEMORY=1G`. Otherwise it's the container's
+limit, or all of the machine's memory. New charges get 507 once data takes 70% of it. These figures
+are measured, and rough:
+
+| Load | What fills 256 MB | Limit that each needs |
+|-|-|-|
+| Small charges, settled at once, with a UUID key on both calls | 310,000 in ten minutes, or 500 a second | 0.5 MB for each one a second |
+| Open charges of one field, with no key | 460,000 | 0.6 KB |
+| The same, with a UUID key | 250,000 | 1.1 KB |
+| Open charges of 2,600 fields | 640 | 160 bytes a field |
+
+Add up your busiest ten minutes, and allow twice that, such as 1 GB for 1,000 small requests a second.
+Give it at least 256 MB, so that settlements have room to work in when it's full.
+
 **Correct the machine's clock gradually.** It decides refills and expiries, so a step either way can
 cost callers points or give some away. After a step forward, a charge that was just made may be too
 old to settle, and its retry is then charged again.
@@ -106,7 +124,9 @@ gateway 127.0.0.1:8080/allowances/ann/fitted-charges --json '{"schema": "shop", 
   and changes nothing. Quotes and other reads ignore the header.
 - **A full memory** gives new charges 507, but doesn't refuse settlements, with or without a key. If
   there was no room to remember a settlement's key, its repeat gets 404, as any settled charge does,
-  and refunds nothing. Otherwise a repeat gets the first reply.
+  and refunds nothing. Otherwise a repeat gets the first reply. An operator's writes can still use the
+  room that's kept for settlements. So don't add megabytes of schemas or allowances to a full memory,
+  or the largest settlements may fail until there's room again.
 - **Errors** have an `error` code, a `message` and often the `field` at fault. Malformed input gets
   400, and input that doesn't fit the schema or the request gets 422.
 
@@ -157,7 +177,7 @@ charges have 100,000 of them is *at the limit*.
 - A saved schema declares every type that it uses.
 - Each new charge is taken from its caller's allowance, and an open charge is never edited.
 - No charge is opened for a caller who's at the limit. Counting their unpaid fields is only tested.
-  The limit is on fields, and not on memory, which one caller can still fill (see REVIEWS.md).
+  The limit is on fields, and not on memory, which one caller can still fill (see Running it).
 - Apart from its refill, an allowance gains no more than its own unexpired charges that close in the
   same change. It loses points only to its own new charges or to a lower ceiling, and its refill is
   never put off. This leaves out an operator's making or removing an allowance.
@@ -180,6 +200,8 @@ while one of theirs is fitted.
 - That a request is fitted again if its points have gone, that its caller's other charges can't keep
   overtaking it, and that fitting doesn't slow other callers.
 - That a retry gets the first receipt, and charges nothing even if that has been forgotten.
+- That a full memory doesn't refuse a settlement, and that every write refuses a long key. The scripts
+  in slow/ try both at full size. Run each by hand, with `PROGRAM`, `PORT` and `URL` as for test/'s.
 - That a charge is forgotten when it expires and no sooner, and what happens when the clock is set
   back or forward.
 - Requests that arrive together, retries, a full memory, and surviving crashes and disk faults.
