@@ -3,8 +3,8 @@
 // the right caller, request and time.
 import runtime
 import server/scenarios { Reply, power_loss, start, wait }
-import ./samples { shop_json, tags_query }
-import ./scenes { gateway, operator, set_limits, with_server }
+import ./samples { counted, shop_json, tags_query }
+import ./scenes { gateway, operator, quote, set_limits, settle, submit, submit_fitted, with_shop }
 
 with scenarios
 
@@ -28,7 +28,16 @@ type Actions = List<Action> where it.size <= 24
 
 // The model counts whole minutes. The calls themselves take far less than it takes to earn a point.
 data Account { ceiling: Int, per_minute: Int, points: Int }
-data Paid { id: Text, caller: Caller, tags: Int, prices: Prices, minute: Int, is_open: Bool = true }
+
+data Paid {
+  receipt: Reply,
+  caller: Caller,
+  tags: Int,
+  prices: Prices,
+  minute: Int,
+  is_open: Bool = true,
+}
+
 data Prices { tag_cost: Int = 1, minimum: Int = 0 }
 
 fn Prices.of(self, tags: Int) -> Int { max(1 + tags * @tag_cost, @minimum) }
@@ -93,8 +102,8 @@ fn Model.set_prices(edit self, prices: Prices) {
 
 fn Model.submit(edit self, caller: Caller, tags: Int) {
   cost = @prices.of(tags)
-  expect gateway().post("/quotes", tags_query(tags)).int_at("cost") == cost
-  reply = gateway().post("/allowances/{caller.name}/charges", tags_query(tags))
+  expect quote(tags_query(tags)).int_at("cost") == cost
+  reply = submit(tags_query(tags), caller.name)
   edit account = @accounts.get(caller) else {
     expect reply.status() == 404
     return
@@ -108,8 +117,7 @@ fn Model.submit(edit self, caller: Caller, tags: Int) {
   if cost <= account.points {
     account.points -= cost
     expect reply.status() == 201
-    id = reply.text_at("id")
-    @charges.push(Paid { id, caller, tags, prices: @prices, minute: @minute })
+    @charges.push(Paid { receipt: reply, caller, tags, prices: @prices, minute: @minute })
   } else {
     expect_refusal(reply, account, cost, @prices)
   }
@@ -122,7 +130,7 @@ fn marked_tags(tags: Int, least: Int) -> Text {
 }
 
 fn Model.fit(edit self, caller: Caller, least: Int, asked: Int) {
-  reply = gateway().post("/allowances/{caller.name}/fitted-charges", marked_tags(asked, least))
+  reply = submit_fitted(marked_tags(asked, least), caller.name)
   edit account = @accounts.get(caller) else {
     expect reply.status() == 404
     return
@@ -140,8 +148,7 @@ fn Model.fit(edit self, caller: Caller, least: Int, asked: Int) {
     account.points -= @prices.of(tags)
     expect reply.status() == 201 and reply.int_at("cost") == @prices.of(tags)
     expect reply.json_at("request") == if tags == asked { "null" } else { marked_tags(tags, least) }
-    id = reply.text_at("id")
-    @charges.push(Paid { id, caller, tags, prices: @prices, minute: @minute })
+    @charges.push(Paid { receipt: reply, caller, tags, prices: @prices, minute: @minute })
   } else {
     expect_wait(reply, account, @prices.of(least))
     expect reply.int_at("cost") == @prices.of(asked) and reply.json_at("suggestion") == "null"
@@ -176,14 +183,9 @@ fn expect_refusal(reply: Reply, account: Account, cost: Int, prices: Prices) {
 
 fn Model.settle(edit self, caller: Caller, at: Int, tags: Int, has_key: Bool) {
   edit paid = @charges.get(at) else return
-  counts = `{"counts":{"tags":{"count":` + "{tags}}}}"
-  var client = gateway()
-  if has_key {
-    @keys_used += 1
-    client = client.with_header("idempotency-key", "{@keys_used}")
-  }
-
-  reply = client.post("/allowances/{caller.name}/charges/{paid.id}/settlement", counts)
+  if has_key { @keys_used += 1 }
+  key: Text? = if has_key { "{@keys_used}" } else { none }
+  reply = settle(paid.receipt, counted("tags", tags), caller.name, key)
   if paid.caller != caller or not paid.is_open or @minute >= paid.minute + 10 {
     expect reply.status() == 404
   } else if tags > paid.tags {
@@ -221,8 +223,7 @@ const opening: List<Action> = [
 
 test "the server agrees with a plain model" (minimum: Some?, actions: Actions) {
   set_time_limit(5m)
-  with_server(() => {
-    expect operator().put("/schemas/shop", shop_json).status() == 201
+  with_shop(() => {
     var model = Model {}
     if minimum is some(points) { model.take_action(:set_minimum(points)) }
     for action in opening + actions {

@@ -4,15 +4,18 @@ import ./cost { Branch }
 import ./query { Query, Selection }
 import ./schema { Field, Name, PageSize, RecordType, Schema }
 
+// README.md's shop, at the same prices, with some more fields.
 pub const shop_json = """
   \{"fields": \{
     "customers": \{"cost": 2, "record_type": "Customer", "max_page_size": 100},
     "tags": \{"cost": 1, "record_type": "Tag", "max_page_size": 1000},
+    "report": \{"cost": 50},
     "version": \{"cost": 0}},
   "types": \{
     "Customer": \{"cost": 1, "fields": \{
       "name": \{"cost": 0},
       "credit": \{"cost": 5},
+      "rating": \{"cost": 50},
       "orders": \{"cost": 2, "record_type": "Order", "max_page_size": 100}}},
     "Order": \{"cost": 1, "fields": \{
       "customer": \{"cost": 1, "record_type": "Customer"},
@@ -29,6 +32,18 @@ pub fn shop_plan(query: Str) -> List<Branch> {
 
 // This costs one point more than its page size.
 pub fn tags_query(page_size: Int) -> Text { shop_query(`{"tags":{"page_size":` + "{page_size}}}") }
+
+// Customers and none of their fields. This costs two points more than its page size.
+pub fn customers_query(page_size: Int) -> Text {
+  shop_query(`{"customers":{"page_size":` + "{page_size}}}")
+}
+
+pub const page = customers_query(100)
+
+// A settlement's counts, which say that this many records came back for one top-level key.
+pub fn counted(key: Str, count: Int) -> Text { "\{\"{key}\":\{\"count\":{count}}}" }
+
+pub const one_customer = counted("customers", 1)
 
 // Customers, their orders and each order's items. This costs
 // 2 + customers * (3 + orders * (3 + items)).

@@ -19,13 +19,13 @@ import ../usage { Counted }
 pub fn add_routes(edit router: http.Router<Text>) {
   // A query comes from a gateway's own callers, and its size bounds the work of pricing it.
   router.with(http.Options { max_body: 65_536 }, group => {
-    group.read("POST /quotes", quote)
+    group.read("POST /quotes", give_quote)
     group.write("POST /allowances/:caller/charges", charge)
     group.write("POST /allowances/:caller/fitted-charges", charge_fitted)
   })
 
   // This has the server's larger limit, since counts can be a few times as long as their query.
-  router.write("POST /allowances/:caller/charges/:id/settlement", settle)
+  router.write("POST /allowances/:caller/charges/:id/settlement", settle_charge)
 
   router.background(
     () => jobs.when_due(database, state => state.charges.times(it => it.expiry), forget)
@@ -55,7 +55,7 @@ fn field_costs(shares: [Share]) -> List<FieldCost> {
 data Quote { cost: Points?, costliest_branch: List<FieldCost> }
 Quote is Json { writes_null = true }
 
-fn quote(_: Gateway, request: Request, query: Query) -> Quote {
+fn give_quote(_: Gateway, request: Request, query: Query) -> Quote {
   database.read(request, state => quote_for(state, query))
 }
 
@@ -291,7 +291,7 @@ fn refuse(refusal: Refusal) -> Response {
 
 data Outcome is Json { counts: Map<Name, Counted> }
 
-fn settle(
+fn settle_charge(
   gateway: Gateway,
   request: Request,
   caller: CallerId,

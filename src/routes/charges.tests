@@ -1,40 +1,34 @@
 import json
 import tasks
 import server/scenarios { Reply, kill, move_clock, set_disk_fault, start, stored_rows, wait }
-import ../samples { Api, circular_query, orders_query, shop_json, shop_query, tags_query }
-import ../scenes { available, gateway, operator, set_limits, with_server }
+import ../samples { Api, circular_query, counted, orders_query, shop_json, shop_query, tags_query }
+import ../scenes {
+  available, gateway, operator, quote, set_limits, settle, submit, submit_fitted, with_points,
+  with_server, with_shop,
+}
 
 with scenarios
 
-fn with_shop(scene: fn()) {
-  with_server(() => {
-    expect operator().put("/schemas/shop", shop_json).status() == 201
-    scene()
-  })
-}
-
 test "a quote is the worst-case cost" {
   with_shop(() => {
-    expect gateway().post("/quotes", orders_query(10, 10, 10)).int_at("cost") == 1_332
-    expect gateway().post("/quotes", circular_query(15)).json_at("cost") == "null"
+    expect quote(orders_query(10, 10, 10)).int_at("cost") == 1_332
+    expect quote(circular_query(15)).json_at("cost") == "null"
   })
 }
 
 test "a query that can't be priced is refused" {
   with_shop(() => {
-    other_schema = gateway().post("/quotes", orders_query(1, 1, 1).replace("shop", "bank"))
+    other_schema = quote(orders_query(1, 1, 1).replace("shop", "bank"))
     expect other_schema.status() == 422 and other_schema.text_at("error") == "unknown_schema"
-    expect gateway().post("/quotes", orders_query(1, 101, 1)).text_at("field") == "customers.orders"
-    expect gateway().post("/quotes", orders_query(1, 0, 1)).status() == 400
-    expect gateway().post("/quotes", circular_query(500)).status() == 400
+    expect quote(orders_query(1, 101, 1)).text_at("field") == "customers.orders"
+    expect quote(orders_query(1, 0, 1)).status() == 400
+    expect quote(circular_query(500)).status() == 400
 
     // If one of the two were dropped, the gateway might run the one that wasn't priced.
     repeated_key = shop_query(`{"tags":{"page_size":1000},"tags":{"page_size":1}}`)
-    expect gateway().post("/quotes", repeated_key).status() == 400
+    expect quote(repeated_key).status() == 400
   })
 }
-
-fn submit(query: Str) -> Reply { gateway().post("/allowances/ann/charges", query) }
 
 test "a request is charged its quote, down to the last point, and a refused one costs nothing" {
   with_shop(() => {
@@ -70,8 +64,7 @@ test "a refusal says how long to wait, if waiting will help" {
 }
 
 test "even the largest allowance can't pay for a request that's too costly to count" {
-  with_shop(() => {
-    _ = set_limits("ann", 1_000_000_000_000, 0)
+  with_points(1_000_000_000_000, () => {
     refused = submit(circular_query(15))
     expect refused.status() == 429 and refused.json_at("cost") == "null"
     expect refused.int_at("least_cost") == 78
@@ -82,8 +75,7 @@ test "even the largest allowance can't pay for a request that's too costly to co
 }
 
 test "requests that arrive together don't spend the same points" {
-  with_shop(() => {
-    _ = set_limits("ann", 100, 0)
+  with_points(100, () => {
     statuses = simulate(only: [], () => tasks.map_index(4, _ => submit(tags_query(39)).status()))
     expect statuses.sorted() == [201, 201, 429, 429]
     expect available("ann") == 20
@@ -91,21 +83,18 @@ test "requests that arrive together don't spend the same points" {
 }
 
 test "whatever fails, an acknowledged charge is kept, and a retry isn't charged again" {
-  with_shop(() => {
-    _ = set_limits("ann", 100, 0)
-    retrying = gateway().with_header("idempotency-key", "first")
-    reply = simulate(() => retrying.post("/allowances/ann/charges", tags_query(9)))
+  with_points(100, () => {
+    reply = simulate(() => submit(tags_query(9), key: "first"))
     if reply.end is :status(201) { expect available("ann") == 90 }
-    expect retrying.post("/allowances/ann/charges", tags_query(9)).status() == 201
+    expect submit(tags_query(9), key: "first").status() == 201
     expect available("ann") == 90
   })
 }
 
 test "a refusal and a quote name the costliest branch" {
-  with_shop(() => {
-    _ = set_limits("ann", 100, 0)
+  with_points(100, () => {
     query = orders_query(10, 10, 10)
-    for reply in [submit(query), gateway().post("/quotes", query)] {
+    for reply in [submit(query), quote(query)] {
       expect reply.int_at("costliest_branch.size") == 3
       expect reply.json_at("costliest_branch.2") == `{"path":"customers.orders.items","cost":1200}`
     }
@@ -113,8 +102,7 @@ test "a refusal and a quote name the costliest branch" {
 }
 
 test "a refusal suggests a smaller request, which is accepted as it stands" {
-  with_shop(() => {
-    _ = set_limits("ann", 2_000, 0)
+  with_points(2_000, () => {
     _ = submit(tags_query(499))
     refused = submit(orders_query(100, 50, 20))
     expect refused.json_at("suggestion.request") == orders_query(11, 10, 10)
@@ -128,8 +116,7 @@ test "a refusal suggests a smaller request, which is accepted as it stands" {
 }
 
 test "a suggestion keeps the request's own keys, and gives page sizes only to lists" {
-  with_shop(() => {
-    _ = set_limits("ann", 8, 0)
+  with_points(8, () => {
     query = shop_query(`{"version":{},"first":{"field":"tags","page_size":900}}`)
     expect submit(query).json_at("suggestion.request") == query.replace("900", "7")
   })
@@ -143,7 +130,7 @@ test "on any schema, a suggestion that's sent back as it stands is charged what 
   with_server(() => {
     expect operator().put("/schemas/api", json.encode(api.schema())).status() == 201
     query = json.encode_deep(api.query())
-    cost = gateway().post("/quotes", query).int_at("cost")
+    cost = quote(query).int_at("cost")
     if cost == 0 { return }
 
     budget = cost - 1 - shortfall % cost
@@ -161,8 +148,7 @@ test "on any schema, a suggestion that's sent back as it stands is charged what 
 fn without_digits(query: Str) -> List<u8> { query.bytes.filter(byte => not byte.is_digit()) }
 
 test "a request may be 64 KiB long, and counts 1 MiB" {
-  with_shop(() => {
-    _ = set_limits("ann", 100, 0)
+  with_points(100, () => {
     for path in ["/quotes", "/allowances/ann/charges", "/allowances/ann/fitted-charges"] {
       expect gateway().post(path, tags_query(1).pad_end(65_537)).status() == 413
     }
@@ -174,77 +160,77 @@ test "a request may be 64 KiB long, and counts 1 MiB" {
   })
 }
 
-// Reports that this many tags came back.
-fn settle_tags(id: Str, count: Int, caller: Str = "ann") -> Reply {
-  counts = `{"counts":{"tags":{"count":` + "{count}}}}"
-  gateway().post("/allowances/{caller}/charges/{id}/settlement", counts)
-}
-
 // Gives Ann 100 points, and spends 60 of them on a page of 59 tags.
-fn open_charge(refill_per_hour: Int = 0) -> Text {
+fn open_charge(refill_per_hour: Int = 0) -> Reply {
   _ = set_limits("ann", 100, refill_per_hour)
-  submit(tags_query(59)).text_at("id")
+  receipt = submit(tags_query(59))
+  expect receipt.status() == 201
+  receipt
 }
 
 test "the unused part comes back once, to the caller who paid" {
   with_shop(() => {
-    id = open_charge()
+    receipt = open_charge()
     _ = set_limits("bo", 100, 0)
-    expect settle_tags(id, 9, caller: "bo").text_at("error") == "no_open_charge"
-    expect settle_tags(id, 9).body
+    expect settle(receipt, counted("tags", 9), caller: "bo").text_at("error") == "no_open_charge"
+    expect settle(receipt, counted("tags", 9)).body
       == `{"quoted_cost":60,"actual_cost":10,"refunded":50,"available":90}`
-    expect settle_tags(id, 9).status() == 404
+    expect settle(receipt, counted("tags", 9)).status() == 404
     expect available("ann") == 90
   })
 }
 
 test "counts over the page size are refused, and can be corrected" {
   with_shop(() => {
-    id = open_charge()
-    expect settle_tags(id, 60).status() == 422
-    expect settle_tags(id, -1).status() == 400
+    receipt = open_charge()
+    expect settle(receipt, counted("tags", 60)).status() == 422
+    expect settle(receipt, counted("tags", -1)).status() == 400
     expect available("ann") == 40
-    expect settle_tags(id, 59).int_at("refunded") == 0
+    expect settle(receipt, counted("tags", 59)).int_at("refunded") == 0
   })
 }
 
 test "a refund stops at the ceiling, after a refill or after the ceiling is lowered" {
   with_shop(() => {
-    id = open_charge(refill_per_hour: 3_600)
+    receipt = open_charge(refill_per_hour: 3_600)
     wait(55s)
-    settled = settle_tags(id, 0)
+    settled = settle(receipt, counted("tags", 0))
     expect settled.int_at("refunded") == 5 and settled.int_at("available") == 100
 
     next = open_charge()
     _ = set_limits("ann", 50, 0)
-    expect settle_tags(next, 0).int_at("available") == 50
+    expect settle(next, counted("tags", 0)).int_at("available") == 50
   })
 }
 
 test "a charge is settled at the prices that it was quoted" {
   with_shop(() => {
-    id = open_charge()
+    receipt = open_charge()
     dearer = shop_json.replace(`"Tag": {"cost": 1}`, `"Tag": {"cost": 50}`)
     expect operator().put("/schemas/shop", dearer).status() == 200
     expect submit(tags_query(1)).int_at("cost") == 51
-    expect settle_tags(id, 9).int_at("actual_cost") == 10
+    expect settle(receipt, counted("tags", 9)).int_at("actual_cost") == 10
   })
 }
 
 test "a new allowance isn't refunded what a removed one paid" {
   with_shop(() => {
-    id = open_charge()
+    receipt = open_charge()
     expect operator().delete("/allowances/ann").status() == 204
     _ = open_charge()
-    expect settle_tags(id, 0).status() == 404
+    expect settle(receipt, counted("tags", 0)).status() == 404
   })
 }
 
 test "settlements that arrive together refund once, beside a new charge" {
   with_shop(() => {
-    id = open_charge()
+    receipt = open_charge()
     statuses = simulate(only: [], () => tasks.map_index(3, i => {
-      if i == 0 { submit(tags_query(4)).status() } else { settle_tags(id, 49).status() }
+      if i == 0 {
+        submit(tags_query(4)).status()
+      } else {
+        settle(receipt, counted("tags", 49)).status()
+      }
     }))
 
     expect statuses.sorted() == [200, 201, 404]
@@ -254,9 +240,9 @@ test "settlements that arrive together refund once, beside a new charge" {
 
 test "a refund, a charge and a lower ceiling that arrive together act as if in some order" {
   with_shop(() => {
-    id = open_charge()
+    receipt = open_charge()
     replies = simulate(only: [], () => tasks.map_index(3, i => match i {
-      0 => settle_tags(id, 9)
+      0 => settle(receipt, counted("tags", 9))
       1 => submit(tags_query(44))
       else => set_limits("ann", 50, 0)
     }))
@@ -269,21 +255,23 @@ test "a refund, a charge and a lower ceiling that arrive together act as if in s
 
 test "a request that a refund makes affordable as it's being refused is charged once or not at all" {
   with_shop(() => {
-    id = open_charge()
-    keyed = gateway().with_header("idempotency-key", "first")
-    path = "/allowances/ann/charges"
+    receipt = open_charge()
     statuses = simulate(only: [], () => tasks.map_index(2, i => {
-      if i == 0 { keyed.post(path, tags_query(79)).status() } else { settle_tags(id, 9).status() }
+      if i == 0 {
+        submit(tags_query(79), key: "first").status()
+      } else {
+        settle(receipt, counted("tags", 9)).status()
+      }
     }))
 
     expect (statuses[0], statuses[1], available("ann")) is (201, 200, 10) | (429, 200, 90)
 
     // Either way it's charged just once, and a repeat isn't refused for the points that it spent.
     for _ in 0..2 {
-      expect keyed.post(path, tags_query(79)).int_at("available") == 10
+      expect submit(tags_query(79), key: "first").int_at("available") == 10
     }
 
-    expect keyed.post(path, tags_query(79)).status() == 201
+    expect submit(tags_query(79), key: "first").status() == 201
   })
 }
 
@@ -292,59 +280,51 @@ test "a request that becomes affordable before its refusal is explained is charg
     // The second one finds the allowance empty, and it's full again once the first has been saved.
     _ = set_limits("ann", 100, 360_000)
     set_disk_fault(:slow(2s))
-    statuses = tasks.map_index(2, i => {
-      keyed = gateway().with_header("idempotency-key", "{i}")
-      keyed.post("/allowances/ann/charges", tags_query(99)).status()
-    })
-
+    statuses = tasks.map_index(2, i => submit(tags_query(99), key: "{i}").status())
     expect statuses == [201, 201] and stored_rows("charges").size == 2
   })
 }
 
 test "a settlement that's repeated with its key gets the same reply, even after a restart" {
   with_shop(() => {
-    path = "/allowances/ann/charges/{open_charge()}/settlement"
-    retrying = gateway().with_header("idempotency-key", "first")
-    first = retrying.post(path, `{"counts":{"tags":{"count":9}}}`)
+    receipt = open_charge()
+    first = settle(receipt, counted("tags", 9), key: "first")
     expect first.int_at("refunded") == 50
     kill()
     start([])
-    expect retrying.post(path, `{"counts":{"tags":{"count":9}}}`).body == first.body
+    expect settle(receipt, counted("tags", 9), key: "first").body == first.body
     expect available("ann") == 90
   })
 }
 
 test "whatever fails, an acknowledged refund is kept, and a retry isn't refunded again" {
   with_shop(() => {
-    id = open_charge()
-    reply = simulate(() => settle_tags(id, 49))
+    receipt = open_charge()
+    reply = simulate(() => settle(receipt, counted("tags", 49)))
     if reply.end is :status(200) { expect available("ann") == 50 }
-    _ = settle_tags(id, 49)
+    _ = settle(receipt, counted("tags", 49))
     expect available("ann") == 50
   })
 }
 
 test "the deepest request can be suggested, stored and settled" {
-  with_shop(() => {
-    _ = set_limits("ann", 1_000_000, 0)
+  with_points(1_000_000, () => {
     deepest = circular_query(15).replace(`"fields":{}`, `"fields":{"credit":{}}`)
-    id = submit(submit(deepest).json_at("suggestion.request")).text_at("id")
+    receipt = submit(submit(deepest).json_at("suggestion.request"))
     kill()
     start([])
-    settled = gateway()
-      .post("/allowances/ann/charges/{id}/settlement", `{"counts":{"customers":{"count":0}}}`)
-    expect settled.int_at("available") == 999_998
+    expect settle(receipt, counted("customers", 0)).int_at("available") == 999_998
   })
 }
 
 test "a charge that isn't settled in ten minutes stands in full, and is forgotten" {
   with_shop(() => {
-    (early, late) = (open_charge(), submit(tags_query(19)).text_at("id"))
+    (early, late) = (open_charge(), submit(tags_query(19)))
     wait(599s)
-    expect settle_tags(early, 49).int_at("refunded") == 10
+    expect settle(early, counted("tags", 49)).int_at("refunded") == 10
     expect stored_rows("charges").size == 1
     wait(5s)
-    expect settle_tags(late, 0).status() == 404
+    expect settle(late, counted("tags", 0)).status() == 404
     expect available("ann") == 30
     expect stored_rows("charges").is_empty()
   })
@@ -362,15 +342,16 @@ test "a caller with 100,000 unpaid fields waits until a charge is settled or exp
     for caller in ["ann", "bo"] { _ = set_limits(caller, 100_000, 0) }
 
     // Each of these pays for 200 of its fields.
-    ids = List.filled_by(50, _ => submit(wide_query(199)).text_at("id"))
+    receipts = List.filled_by(50, _ => submit(wide_query(199)))
+    expect receipts.all(receipt => receipt.status() == 201)
     kill()
     start([])
     refused = submit(tags_query(1))
     expect refused.status() == 429 and refused.text_at("error") == "too_many_open_charges"
     expect available("ann") == 90_000
-    expect gateway().post("/allowances/bo/charges", wide_query(1)).status() == 201
+    expect submit(wide_query(1), caller: "bo").status() == 201
 
-    expect settle_tags(ids[0], 0).int_at("refunded") == 199
+    expect settle(receipts[0], counted("tags", 0)).int_at("refunded") == 199
     statuses = tasks.map_index(3, _ => submit(wide_query(199)).status())
     expect statuses.sorted() == [201, 429, 429]
 
@@ -378,8 +359,6 @@ test "a caller with 100,000 unpaid fields waits until a charge is settled or exp
     expect submit(wide_query(199)).status() == 201
   })
 }
-
-fn submit_fitted(query: Str) -> Reply { gateway().post("/allowances/ann/fitted-charges", query) }
 
 test "a busy caller's other charges can't keep overtaking a fitted one" {
   with_shop(() => {
@@ -405,8 +384,7 @@ test "a busy caller's other charges can't keep overtaking a fitted one" {
 }
 
 test "a fitted charge that's still waiting after 30 seconds is refused, and takes nothing" {
-  with_shop(() => {
-    _ = set_limits("ann", 1_000, 0)
+  with_points(1_000, () => {
     set_disk_fault(:slow(12s))
     statuses = tasks.map_index(8, i => {
       wait(5s * i)
@@ -423,9 +401,7 @@ test "a fitted charge that's still waiting after 30 seconds is refused, and take
 
 test "only the fields that a fitted charge keeps count towards the limit, which applies to it too" {
   set_time_limit(5m)
-  with_shop(() => {
-    _ = set_limits("ann", 0, 0)
-
+  with_points(0, () => {
     // None can be paid for but `version`, so these leave 50 unpaid fields, and not 100,000.
     names = List.filled_by(2_000, i => "\"f{i}\":\{\"field\":\"name\"}").join(",")
     customers = `"customers":{"page_size":1,"optional":true,"fields":{` + names + "}}"
@@ -454,11 +430,7 @@ test "a caller who pays a point a field can have any number open" {
 
 test "a minimum charge pays for fields too" {
   set_time_limit(5m)
-  with_shop(() => {
-    _ = operator()
-      .put("/schemas/shop", shop_json.replace(`"types":`, `"minimum_charge": 200, "types":`))
-    _ = set_limits("ann", 1_000_000, 0)
-
+  with_points(1_000_000, minimum: 200, () => {
     // Each leaves 2,000 unpaid fields. Without the minimum, the 47th would be refused.
     for _ in 0..50 { expect submit(wide_query(1)).status() == 201 }
     expect submit(wide_query(1)).text_at("error") == "too_many_open_charges"

@@ -1,39 +1,12 @@
 // Scenes in which a request says what may be cut.
 import tasks
-import server/scenarios { Reply, kill, start, wait }
-import ../samples { shop_query }
-import ../scenes { available, gateway, operator, set_limits, with_server }
-
-with scenarios
-
-// README.md's shop, with a report, a customer's credit and an order's items.
-const shop_json = """
-  \{"fields": \{
-    "customers": \{"cost": 2, "record_type": "Customer", "max_page_size": 100},
-    "report": \{"cost": 50}},
-  "types": \{
-    "Customer": \{"cost": 1, "fields": \{
-      "name": \{"cost": 0},
-      "credit": \{"cost": 50},
-      "orders": \{"cost": 2, "record_type": "Order", "max_page_size": 100}}},
-    "Order": \{"cost": 1, "fields": \{
-      "items": \{"cost": 2, "record_type": "Item", "max_page_size": 100}}},
-    "Item": \{"cost": 1}}}
-  """
-
-// Ann starts with this many points, which don't refill.
-fn with_points(points: Int, scene: fn()) {
-  with_server(() => {
-    expect operator().put("/schemas/shop", shop_json).status() == 201
-    expect set_limits("ann", points, 0).status() == 201
-    scene()
-  })
+import server/scenarios { kill, start, wait }
+import ../samples { counted, shop_json, shop_query }
+import ../scenes {
+  available, gateway, operator, quote, set_limits, settle, submit, submit_fitted, with_points,
 }
 
-const charges = "/allowances/ann/charges"
-const fitted_charges = "/allowances/ann/fitted-charges"
-
-fn submit(query: Str) -> Reply { gateway().post(charges, query) }
+with scenarios
 
 // An invoice export, which is no use without all 10 orders of a customer and all 20 of their items.
 fn export(customers: Int = 100, orders: Int = 10, items: Int = 20) -> Text {
@@ -48,9 +21,9 @@ fn unmarked(query: Str) -> Text { without_least(without_least(query, 10), 20) }
 test "marks change neither a quote nor the charge for an affordable request" {
   with_points(30_000, () => {
     marked = export().replace(`"items":{`, `"items":{"optional":true,`)
-    quote = gateway().post("/quotes", marked)
-    expect quote.int_at("cost") == 23_302
-    expect quote.body == gateway().post("/quotes", unmarked(export())).body
+    quoted = quote(marked)
+    expect quoted.int_at("cost") == 23_302
+    expect quoted.body == quote(unmarked(export())).body
     expect submit(marked).int_at("cost") == 23_302
   })
 }
@@ -63,7 +36,7 @@ fn problem_with(path: Str, query: Str) -> Text {
 
 test "a mark that makes no sense is refused, and nothing is charged" {
   with_points(30_000, () => {
-    for path in ["/quotes", charges, fitted_charges] {
+    for path in ["/quotes", "/allowances/ann/charges", "/allowances/ann/fitted-charges"] {
       expect problem_with(path, export().replace(`"min_page_size":10`, `"min_page_size":11`))
         == "min_over_page_size at customers.orders"
       expect problem_with(path, shop_query(`{"report":{"min_page_size":1}}`))
@@ -87,7 +60,7 @@ test "a mark that makes no sense is refused, and nothing is charged" {
 }
 
 // Gives Ann a new allowance of this many points.
-fn restart_with(points: Int) {
+fn replace_allowance(points: Int) {
   expect operator().delete("/allowances/ann").status() == 204
   expect set_limits("ann", points, 0).status() == 201
 }
@@ -103,9 +76,9 @@ test "a suggestion keeps each list at or above its least page, and keeps the mar
     expect suggestion_for(without_least(export(), 10)) == (without_least(export(7, 6, 20), 10), 989)
     expect suggestion_for(unmarked(export())) == (unmarked(export(10, 8, 9)), 992)
 
-    restart_with(235)
+    replace_allowance(235)
     expect suggestion_for(export()) == (export(1, 10, 20), 235)
-    restart_with(234)
+    replace_allowance(234)
     expect submit(export()).json_at("suggestion") == "null"
   })
 }
@@ -133,7 +106,7 @@ fn customers(page_size: Int, least: Int, fields: Str) -> Text {
 
 fn request(fields: Str) -> Text { shop_query("\{{fields}}") }
 
-const credit = `"credit":{"optional":true}`
+const rating = `"rating":{"optional":true}`
 const name = `"name":{"optional":true}`
 const report = `"report":{"optional":true}`
 
@@ -147,20 +120,20 @@ fn optional_customers(page_size: Int) -> Text {
 
 test "an optional field stays if the least pages leave room for it" {
   with_points(1_000, () => {
-    query = request(`"customers":{"page_size":100,"fields":{` + credit + "}}")
+    query = request(`"customers":{"page_size":100,"fields":{` + rating + "}}")
     expect suggestion_for(query) == (query.replace("100", "19"), 971)
-    expect suggestion_for(request(customers(100, 20, credit)))
+    expect suggestion_for(request(customers(100, 20, rating)))
       == (request(customers(100, 20, "")), 102)
   })
 }
 
 test "optional fields are put back in written order, past any that's too costly" {
   with_points(100, () => {
-    query = request(customers(10, 10, "{credit},{optional_orders(20)},{name}"))
+    query = request(customers(10, 10, "{rating},{optional_orders(20)},{name}"))
     expect suggestion_for(query) == (request(customers(10, 10, "{optional_orders(6)},{name}")), 92)
-    restart_with(520)
-    expect suggestion_for(query) == (request(customers(10, 10, "{credit},{name}")), 512)
-    restart_with(11)
+    replace_allowance(520)
+    expect suggestion_for(query) == (request(customers(10, 10, "{rating},{name}")), 512)
+    replace_allowance(11)
     expect submit(query).json_at("suggestion") == "null" and least_cost(query) == 12
   })
 }
@@ -169,23 +142,13 @@ test "a suggestion keeps at least one top-level field" {
   with_points(6, () => {
     query = request("{report},{optional_customers(10)}")
     expect submit(query).json_at("suggestion") == "null" and least_cost(query) == 7
-    restart_with(49)
+    replace_allowance(49)
     expect suggestion_for(query) == (request(optional_customers(10)), 12)
-    restart_with(50)
+    replace_allowance(50)
     expect suggestion_for(query) == (request(report), 50)
-    restart_with(57)
+    replace_allowance(57)
     expect suggestion_for(query) == (request("{report},{optional_customers(5)}"), 57)
   })
-}
-
-fn submit_fitted(query: Str) -> Reply { gateway().post(fitted_charges, query) }
-
-fn submit_with_key(query: Str) -> Reply {
-  gateway().with_header("idempotency-key", "first").post(fitted_charges, query)
-}
-
-fn settle(receipt: Reply, counts: Str) -> Reply {
-  gateway().post("{charges}/{receipt.text_at("id")}/settlement", "\{\"counts\":{counts}}")
 }
 
 test "an affordable request is fitted whole" {
@@ -199,26 +162,26 @@ test "an affordable request is fitted whole" {
 
 test "a fitted charge is for the version in its receipt, which is repeated and settled" {
   with_points(1_000, () => {
-    receipt = submit_with_key(export())
+    receipt = submit_fitted(export(), key: "first")
     expect receipt.status() == 201 and receipt.json_at("request") == export(4, 10, 20)
     expect receipt.int_at("cost") == 934 and receipt.int_at("available") == 66
 
     kill()
     start([])
-    expect submit_with_key(export()).body == receipt.body and available("ann") == 66
+    expect submit_fitted(export(), key: "first").body == receipt.body and available("ann") == 66
 
-    expect settle(receipt, `{"customers":{"count":5}}`).text_at("error") == "over_page_size"
+    expect settle(receipt, counted("customers", 5)).text_at("error") == "over_page_size"
     orders = `"orders":{"count":15,"fields":{"items":{"count":100}}}`
     expect settle(receipt, `{"customers":{"count":2,"fields":{` + orders + "}}}").body
       == `{"quoted_cost":934,"actual_cost":153,"refunded":781,"available":847}`
 
-    pruned = submit_fitted(request(customers(100, 20, credit)))
+    pruned = submit_fitted(request(customers(100, 20, rating)))
     expect pruned.int_at("cost") == 102
-    counts = `{"customers":{"count":1,"fields":{"credit":{"count":1}}}}`
+    counts = `{"customers":{"count":1,"fields":{"rating":{"count":1}}}}`
     expect settle(pruned, counts).text_at("error") == "not_requested"
 
     expect operator().delete("/schemas/shop").status() == 204
-    expect submit_with_key(export()).body == receipt.body
+    expect submit_fitted(export(), key: "first").body == receipt.body
   })
 }
 
@@ -291,7 +254,8 @@ test "a fitted charge goes by one set of prices, even if they change meanwhile" 
 
 test "twins with one key get the same receipt, and not a refusal for the points that it spent" {
   with_points(1_000, () => {
-    replies = simulate(only: [], () => tasks.map_index(3, _ => submit_with_key(export())))
+    replies =
+      simulate(only: [], () => tasks.map_index(3, _ => submit_fitted(export(), key: "first")))
     expect replies.all(reply => reply.status() == 201 and reply.body == replies[0].body)
     expect available("ann") == 66
   })
@@ -299,9 +263,9 @@ test "twins with one key get the same receipt, and not a refusal for the points 
 
 test "whatever fails, an acknowledged fitted charge is kept, and a retry isn't charged again" {
   with_points(1_000, () => {
-    reply = simulate(() => submit_with_key(export()))
+    reply = simulate(() => submit_fitted(export(), key: "first"))
     if reply.end is :status(201) { expect available("ann") == 66 }
-    expect submit_with_key(export()).json_at("request") == export(4, 10, 20)
+    expect submit_fitted(export(), key: "first").json_at("request") == export(4, 10, 20)
     expect available("ann") == 66
   })
 }

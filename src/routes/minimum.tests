@@ -1,54 +1,20 @@
 // Scenes in which a schema has a minimum charge.
 import tasks
 import server/scenarios { Reply, kill, start, wait }
-import ../samples { shop_query }
-import ../scenes { available, gateway, operator, set_limits, with_server }
+import ../samples { counted, customers_query, shop_json, shop_query }
+import ../scenes {
+  available, gateway, operator, quote, save_minimum, set_limits, settle, submit, submit_fitted,
+  with_points,
+}
 
 with scenarios
 
-// README.md's shop, with a free version.
-const shop_json = """
-  \{"fields": \{
-    "customers": \{"cost": 2, "record_type": "Customer", "max_page_size": 100},
-    "version": \{"cost": 0}},
-  "types": \{
-    "Customer": \{"cost": 1, "fields": \{
-      "name": \{"cost": 0},
-      "orders": \{"cost": 2, "record_type": "Order", "max_page_size": 100}}},
-    "Order": \{"cost": 1}}}
-  """
-
-fn save_minimum(minimum: Str) -> Reply {
-  operator().put("/schemas/shop", "\{\"minimum_charge\":{minimum},{shop_json[1..]}")
-}
-
-// The shop's minimum is 10, and Ann starts with this many points, which don't refill.
-fn with_points(points: Int, scene: fn()) {
-  with_server(() => {
-    expect save_minimum("10").status() == 201
-    expect set_limits("ann", points, 0).status() == 201
-    scene()
-  })
-}
-
-fn customers(page_size: Int) -> Text { shop_query(`{"customers":{"page_size":` + "{page_size}}}") }
-
 fn version() -> Text { shop_query(`{"version":{}}`) }
-
-fn quote(query: Str) -> Reply { gateway().post("/quotes", query) }
-fn submit(query: Str) -> Reply { gateway().post("/allowances/ann/charges", query) }
-fn submit_fitted(query: Str) -> Reply { gateway().post("/allowances/ann/fitted-charges", query) }
-
-// Reports that this many customers came back.
-fn settle(receipt: Reply, count: Int) -> Reply {
-  counts = `{"counts":{"customers":{"count":` + "{count}}}}"
-  gateway().post("/allowances/ann/charges/{receipt.text_at("id")}/settlement", counts)
-}
 
 fn shown() -> Reply { gateway().get("/schemas/shop") }
 
 test "a schema is shown with its minimum, unless that's 0" {
-  with_points(1_000, () => {
+  with_points(1_000, minimum: 10, () => {
     expect shown().int_at("minimum_charge") == 10
     kill()
     start([])
@@ -62,12 +28,12 @@ test "a schema is shown with its minimum, unless that's 0" {
 
     expect saved.status() == 200 and saved.body == shown().body
     expect not shown().contains("minimum_charge")
-    expect quote(customers(3)).int_at("cost") == 5 and quote(version()).int_at("cost") == 0
+    expect quote(customers_query(3)).int_at("cost") == 5 and quote(version()).int_at("cost") == 0
   })
 }
 
 test "a minimum is a whole number from 0 to 1,000,000" {
-  with_points(1_000, () => {
+  with_points(1_000, minimum: 10, () => {
     before = shown().body
     for minimum in ["-1", "2.5", `"10"`, "null", "1000001"] {
       expect save_minimum(minimum).status() == 400
@@ -75,22 +41,23 @@ test "a minimum is a whole number from 0 to 1,000,000" {
     }
 
     expect save_minimum("1000000").int_at("minimum_charge") == 1_000_000
-    expect quote(customers(3)).int_at("cost") == 1_000_000
+    expect quote(customers_query(3)).int_at("cost") == 1_000_000
   })
 }
 
 test "a small request is quoted the minimum, and a large one is no dearer" {
-  with_points(1_000, () => {
-    expect quote(customers(3)).body
+  with_points(1_000, minimum: 10, () => {
+    expect quote(customers_query(3)).body
       == `{"cost":10,"costliest_branch":[{"path":"customers","cost":5}]}`
-    expect quote(customers(8)).int_at("cost") == 10 and quote(customers(9)).int_at("cost") == 11
+    expect quote(customers_query(8)).int_at("cost") == 10
+      and quote(customers_query(9)).int_at("cost") == 11
     orders = shop_query(`{"customers":{"page_size":100,"fields":{"orders":{"page_size":50}}}}`)
     expect quote(orders).int_at("cost") == 5_302
   })
 }
 
 test "the minimum is for the request as a whole, even if its fields are free" {
-  with_points(1_000, () => {
+  with_points(1_000, minimum: 10, () => {
     expect quote(version()).body == `{"cost":10,"costliest_branch":[]}`
     twice = shop_query(`{"customers":{"page_size":3},"more":{"field":"customers","page_size":2}}`)
     expect quote(twice).int_at("cost") == 10
@@ -98,11 +65,11 @@ test "the minimum is for the request as a whole, even if its fields are free" {
 }
 
 test "a small request is charged the minimum on either route, and gets none of it back" {
-  with_points(1_000, () => {
-    receipt = submit(customers(3))
+  with_points(1_000, minimum: 10, () => {
+    receipt = submit(customers_query(3))
     expect receipt.status() == 201
     expect receipt.int_at("cost") == 10 and receipt.int_at("available") == 990
-    expect settle(receipt, 1).body
+    expect settle(receipt, counted("customers", 1)).body
       == `{"quoted_cost":10,"actual_cost":10,"refunded":0,"available":990}`
 
     fitted = submit_fitted(version())
@@ -112,38 +79,38 @@ test "a small request is charged the minimum on either route, and gets none of i
 }
 
 test "a large request is refunded down to the minimum, even after a restart" {
-  with_points(1_000, () => {
-    receipt = submit(customers(100))
+  with_points(1_000, minimum: 10, () => {
+    receipt = submit(customers_query(100))
     expect receipt.int_at("cost") == 102
     kill()
     start([])
-    expect settle(receipt, 0).body
+    expect settle(receipt, counted("customers", 0)).body
       == `{"quoted_cost":102,"actual_cost":10,"refunded":92,"available":990}`
-    expect settle(submit(customers(100)), 20).body
+    expect settle(submit(customers_query(100)), counted("customers", 20)).body
       == `{"quoted_cost":102,"actual_cost":22,"refunded":80,"available":968}`
   })
 }
 
 test "a charge is settled at the minimum that it was quoted, even if that has changed or gone" {
-  with_points(1_000, () => {
-    (small, large) = (submit(customers(3)), submit(customers(100)))
+  with_points(1_000, minimum: 10, () => {
+    (small, large) = (submit(customers_query(3)), submit(customers_query(100)))
     changed = match each("0", "500", "gone") {
       "gone" => operator().delete("/schemas/shop")
       minimum => save_minimum(minimum)
     }
 
     expect changed.status() is 200 | 204
-    expect settle(small, 0).int_at("actual_cost") == 10
-    expect settle(large, 0).int_at("actual_cost") == 10
+    expect settle(small, counted("customers", 0)).int_at("actual_cost") == 10
+    expect settle(large, counted("customers", 0)).int_at("actual_cost") == 10
     expect available("ann") == 980
   })
 }
 
 test "a caller who has less than the minimum is offered nothing, and waits for the minimum" {
-  with_points(19, () => {
+  with_points(19, minimum: 10, () => {
     _ = set_limits("ann", 19, 3_600)
     expect submit(version()).int_at("available") == 9
-    for query in [version(), customers(3), customers(100)] {
+    for query in [version(), customers_query(3), customers_query(100)] {
       for refused in [submit(query), submit_fitted(query)] {
         expect refused.status() == 429 and refused.json_at("suggestion") == "null"
         expect refused.int_at("least_cost") == 10 and refused.int_at("available") == 9
@@ -152,11 +119,11 @@ test "a caller who has less than the minimum is offered nothing, and waits for t
       expect submit_fitted(query).int_at("retry_after_seconds") == 1
     }
 
-    refused = submit(customers(3))
+    refused = submit(customers_query(3))
     expect refused.int_at("cost") == 10 and refused.int_at("retry_after_seconds") == 1
     expect refused.json_at("costliest_branch") == `[{"path":"customers","cost":5}]`
     wait(1s)
-    expect submit_fitted(customers(100)).json_at("request") == customers(8)
+    expect submit_fitted(customers_query(100)).json_at("request") == customers_query(8)
 
     _ = set_limits("ann", 9, 3_600)
     expect submit_fitted(version()).json_at("retry_after_seconds") == "null"
@@ -164,7 +131,7 @@ test "a caller who has less than the minimum is offered nothing, and waits for t
 }
 
 test "a version whose fields cost less than the minimum is suggested and fitted at the minimum" {
-  with_points(15, () => {
+  with_points(15, minimum: 10, () => {
     query =
       shop_query(`{"version":{},"customers":{"page_size":50,"min_page_size":50,"optional":true}}`)
     refused = submit(query)
@@ -179,7 +146,7 @@ test "a version whose fields cost less than the minimum is suggested and fitted 
 }
 
 test "free requests that arrive together each pay the minimum, until it can't be paid" {
-  with_points(25, () => {
+  with_points(25, minimum: 10, () => {
     statuses = simulate(only: [], () => tasks.map_index(4, i => {
       if i < 2 { submit(version()).status() } else { submit_fitted(version()).status() }
     }))
@@ -189,17 +156,17 @@ test "free requests that arrive together each pay the minimum, until it can't be
 }
 
 test "a fitted charge goes by one minimum, even if that changes meanwhile" {
-  with_points(50, () => {
+  with_points(50, minimum: 10, () => {
     minimum = each(30, 60)
     replies = simulate(only: [], () => tasks.map_index(2, i => {
-      if i == 0 { submit_fitted(customers(100)) } else { save_minimum("{minimum}") }
+      if i == 0 { submit_fitted(customers_query(100)) } else { save_minimum("{minimum}") }
     }))
 
     if replies[0].status() == 429 {
       expect (minimum, replies[0].int_at("least_cost"), available("ann")) == (60, 60, 50)
     } else {
-      expect replies[0].json_at("request") == customers(48)
-      kept = settle(replies[0], 0).int_at("actual_cost")
+      expect replies[0].json_at("request") == customers_query(48)
+      kept = settle(replies[0], counted("customers", 0)).int_at("actual_cost")
       expect (minimum, kept, available("ann")) is (_, 10, 40) | (30, 30, 20)
     }
   })
