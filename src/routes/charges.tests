@@ -1,7 +1,10 @@
 import json
 import tasks
 import server/scenarios { Reply, kill, move_clock, set_disk_fault, start, stored_rows, wait }
-import ../samples { Api, circular_query, counted, orders_query, shop_json, shop_query, tags_query }
+import ../samples {
+  Api, circular_query, counted, customers_query, orders_query, page, shop_json, shop_query,
+  tags_query,
+}
 import ../scenes {
   available, gateway, operator, quote, set_limits, settle, submit, submit_fitted, with_points,
   with_server, with_shop,
@@ -471,5 +474,28 @@ test "a clock that's set back keeps the balance that was last saved, but not the
     move_clock(-1h)
     expect available("ann") == 40
     expect submit(tags_query(39)).int_at("available") == 0
+  })
+}
+
+test "a field that's asked for twice is counted under each of its keys" {
+  with_points(1_000, () => {
+    twice = `{"customers":{"page_size":10},"recent":{"field":"customers","page_size":5}}`
+    receipt = submit(shop_query(twice))
+    expect receipt.int_at("cost") == 19
+    refused = settle(receipt, counted("recent", 6))
+    expect refused.status() == 422 and refused.text_at("error") == "over_page_size"
+    expect refused.text_at("field") == "recent"
+    expect settle(receipt, counted("recent", 2)).body
+      == `{"quoted_cost":19,"actual_cost":16,"refunded":3,"available":984}`
+  })
+}
+
+test "on either route, a request is checked before its caller is looked up" {
+  with_points(1_000, () => {
+    path = "/allowances/nobody/{each("charges", "fitted-charges")}"
+    too_large = gateway().post(path, customers_query(101))
+    expect too_large.status() == 422 and too_large.text_at("error") == "page_too_large"
+    unknown = gateway().post(path, page)
+    expect unknown.status() == 404 and unknown.text_at("error") == "unknown_caller"
   })
 }

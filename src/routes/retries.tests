@@ -4,7 +4,7 @@ import tasks
 import server/scenarios {
   Reply, anonymous, fill_in_path, kill, move_clock, served_routes, start, stored_rows,
 }
-import ../samples { one_customer, page }
+import ../samples { counted, customers_query, one_customer, page, shop_query }
 import ../scenes {
   available, gateway, operator, set_limits, settle, submit, submit_fitted, with_points, with_server,
 }
@@ -195,5 +195,72 @@ test "a clock that steps an hour forward ends an open charge, and forgets its ke
     expect settle(receipt, one_customer).status() == 404
     again = submit(page, key: "first")
     expect again.status() == 201 and again.int_at("available") == 796
+  })
+}
+
+test "a key can't be used again for another request, or on the other route" {
+  with_points(1_000, () => {
+    expect submit(page, key: "a").int_at("available") == 898
+    for reply in [submit(customers_query(50), key: "a"), submit_fitted(page, key: "a")] {
+      expect reply.status() == 409 and reply.text_at("error") == "key_reused"
+    }
+
+    expect available("ann") == 898
+  })
+}
+
+test "a key belongs to whoever sent it" {
+  with_points(1_000, () => {
+    gateways = submit(page, key: "a")
+    operators = operator().with_header("idempotency-key", "a").post("/allowances/ann/charges", page)
+    expect gateways.status() == 201 and gateways.int_at("available") == 898
+    expect operators.status() == 201 and operators.int_at("available") == 796
+    expect operators.text_at("id") != gateways.text_at("id")
+    expect submit(page, key: "a").body == gateways.body and available("ann") == 796
+  })
+}
+
+test "a refused settlement can be corrected under its key, and only that key repeats it" {
+  with_points(1_000, () => {
+    receipt = submit(page)
+    refused = settle(receipt, counted("customers", 101), key: "s")
+    expect refused.status() == 422 and refused.text_at("error") == "over_page_size"
+    for _ in 0..2 {
+      settled = settle(receipt, one_customer, key: "s")
+      expect settled.status() == 200
+      expect settled.body == `{"quoted_cost":102,"actual_cost":3,"refunded":99,"available":997}`
+    }
+
+    other = settle(receipt, one_customer, key: "t")
+    expect other.status() == 404 and other.text_at("error") == "no_open_charge"
+  })
+}
+
+test "a charge that's repeated after it was settled gets its first receipt" {
+  with_points(1_000, () => {
+    receipt = submit(page, key: "a")
+    expect settle(receipt, one_customer).status() == 200
+    again = submit(page, key: "a")
+    expect again.body == receipt.body and again.int_at("available") == 898
+    expect available("ann") == 997
+  })
+}
+
+test "a refused fitted charge can be sent again with its key, and is then fitted afresh" {
+  with_points(110, () => {
+    earlier = submit(page)
+    expect earlier.int_at("available") == 8
+    query = shop_query(
+      `{"customers":{"page_size":100,"min_page_size":10,"fields":{"orders":{"page_size":5}}}}`
+    )
+    refused = submit_fitted(query, key: "f")
+    expect refused.status() == 429
+    expect refused.int_at("cost") == 802 and refused.int_at("least_cost") == 42
+
+    expect settle(earlier, one_customer).int_at("available") == 107
+    receipt = submit_fitted(query, key: "f")
+    expect receipt.status() == 201 and receipt.json_at("request") == query.replace("100", "13")
+    expect receipt.int_at("cost") == 106 and receipt.int_at("available") == 1
+    expect submit_fitted(query, key: "f").body == receipt.body
   })
 }
