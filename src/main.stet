@@ -14,6 +14,7 @@ import ./ledger
 import ./routes/allowances
 import ./routes/charges
 import ./routes/keys
+import ./routes/quotes
 import ./routes/room
 import ./routes/schemas
 import ./shrink
@@ -27,7 +28,15 @@ claim before costliest.branch(_) inside saved_state.Database.read { true }
 fn add_routes(edit router: http.Router<Text>) {
   schemas.add_routes(edit router)
   allowances.add_routes(edit router)
-  charges.add_routes(edit router)
+
+  // A query comes from a gateway's own callers, and its size bounds the work of pricing it.
+  router.with(http.Options { max_body: 65_536 }, group => {
+    quotes.add_routes(edit group)
+    charges.add_routes(edit group)
+  })
+
+  // This has the server's larger limit, since counts can be a few times as long as their query.
+  charges.add_settlement_routes(edit router)
   router.health("/healthz", () => true)
 }
 

@@ -30,6 +30,9 @@ pub fn shop_plan(query: Str) -> List<Branch> {
   json.decode<Query>(query).plan(json.decode<Schema>(shop_json))
 }
 
+// This is free, unless the shop has a minimum charge.
+pub const version_query = shop_query(`{"version":{}}`)
+
 // This costs one point more than its page size.
 pub fn tags_query(page_size: Int) -> Text { shop_query(`{"tags":{"page_size":` + "{page_size}}}") }
 
@@ -186,3 +189,16 @@ fn Api.select(
     optional: pick.optional.map(optional => some(optional)),
   })
 }
+
+// An invoice export, which is no use without all 10 orders of a customer and all 20 of their items.
+pub fn export(customers: Int = 100, orders: Int = 10, items: Int = 20) -> Text {
+  item_list = `"items":{"page_size":` + "{items}" + `,"min_page_size":20}`
+  order_list = `"orders":{"page_size":` + "{orders}" + `,"min_page_size":10,"fields":{` + item_list
+  shop_query(`{"customers":{"page_size":` + "{customers}" + `,"fields":{` + order_list + "}}}}}")
+}
+
+pub fn without_least(query: Str, least: Int) -> Text {
+  query.replace(",\"min_page_size\":{least}", "")
+}
+
+pub fn unmarked(query: Str) -> Text { without_least(without_least(query, 10), 20) }

@@ -1,30 +1,27 @@
-// The routes by which gateways have requests priced, charged and settled.
+// The routes by which gateways have requests charged and settled.
 import error
 import json { Json }
 import server/http { Request, Response }
 import server/jobs
 import server/saved_state { Tx }
 import server/verbs { Verbs }
+import ./refusals { refuse }
 import ./room
 import ./turns
 import ../access { Gateway }
-import ../cost { Branch, Points }
-import ../costliest { Share }
-import ../ledger { Fit, Receipt, Refusal, Suggestion }
+import ../cost { Points }
+import ../ledger { Fit, Receipt }
 import ../query { Query }
 import ../schema { Name }
 import ../state { CallerId, State, database }
 import ../usage { Counted }
 
 pub fn add_routes(edit router: http.Router<Text>) {
-  // A query comes from a gateway's own callers, and its size bounds the work of pricing it.
-  router.with(http.Options { max_body: 65_536 }, group => {
-    group.read("POST /quotes", give_quote)
-    group.write("POST /allowances/:caller/charges", charge)
-    group.write("POST /allowances/:caller/fitted-charges", charge_fitted)
-  })
+  router.write("POST /allowances/:caller/charges", charge)
+  router.write("POST /allowances/:caller/fitted-charges", charge_fitted)
+}
 
-  // This has the server's larger limit, since counts can be a few times as long as their query.
+pub fn add_settlement_routes(edit router: http.Router<Text>) {
   router.write("POST /allowances/:caller/charges/:id/settlement", settle_charge)
 
   router.background(
@@ -33,51 +30,6 @@ pub fn add_routes(edit router: http.Router<Text>) {
 }
 
 fn forget(edit state: State, edit _tx: Tx, key: (Text, Text)) { state.charges.remove(key) }
-
-// In every reply, a cost is null if it's more than any allowance can hold.
-data FieldCost { path: Text, cost: Points? }
-FieldCost is Json { writes_null = true }
-
-spec fn shows_cost(shown: Points?, cost: Int) -> Bool {
-  if shown is some(points) { points == cost } else { cost > 1_000_000_000_000 }
-}
-
-spec fn shows_branch(shown: [FieldCost], shares: [Share]) -> Bool {
-  shown.size == shares.size and every i, share in shares {
-    shown[i].path == share.path and shows_cost(shown[i].cost, share.price)
-  }
-}
-
-fn field_costs(shares: [Share]) -> List<FieldCost> {
-  shares.map(share => FieldCost { path: share.path, cost: Points.of(share.price) })
-}
-
-data Quote { cost: Points?, costliest_branch: List<FieldCost> }
-Quote is Json { writes_null = true }
-
-fn give_quote(_: Gateway, request: Request, query: Query) -> Quote {
-  database.read(request, state => quote_for(state, query))
-}
-
-fn quote_for(state: State, query: Query) -> Quote {
-  claim succeeds == (state.quote(query) is not none)
-  claim if succeeds {
-    state.quote(query) is some(quoted) and shows_cost(result.cost, quoted)
-  }
-
-  claim if succeeds {
-    any plan: List<Branch> {
-      state.is_plan_of(query, plan)
-        and shows_branch(result.costliest_branch, costliest.branch(plan))
-    }
-  }
-
-  plan = state.plan(query)
-  Quote {
-    cost: Points.of(cost.quote(plan, state.minimum_charge(query))),
-    costliest_branch: field_costs(costliest.branch(plan)),
-  }
-}
 
 // The charge is made inside the change, so that no other request can spend the same points. A
 // refusal is explained outside it, so the request may have become affordable, and is then retried.
@@ -242,51 +194,6 @@ fn follow_clock_back(gateway: Gateway, caller: Str) {
   database.change(gateway, (state, tx) => {
     _ = state.allowances.update(caller, allowance => { allowance = allowance.at(tx.now) })
   })
-}
-
-data Refused {
-  error: Text = "over_allowance",
-  message: Text = "the request costs more than the caller's allowance holds",
-  cost: Points?,
-  least_cost: Points?,
-  available: Points,
-  retry_after_seconds: Int?,
-  costliest_branch: List<FieldCost>,
-  suggestion: Suggestion?,
-}
-
-Refused is Json { writes_null = true }
-
-spec fn Refused.tells(self, refusal: Refusal) -> Bool {
-  shows_cost(@cost, refusal.price)
-    and shows_cost(@least_cost, refusal.least_price)
-    and @available == refusal.available
-    and @retry_after_seconds == refusal.wait_seconds
-    and shows_branch(@costliest_branch, refusal.costliest_branch)
-    and identical(@suggestion, refusal.suggestion)
-}
-
-fn refuse(refusal: Refusal) -> Response {
-  claim result.status == 429
-    and result.bytes() is some(text)
-    and any told: Refused { json.spells(text, told) and told.tells(refusal) }
-
-  body = Refused {
-    cost: Points.of(refusal.price),
-    least_cost: Points.of(refusal.least_price),
-    available: refusal.available,
-    retry_after_seconds: refusal.wait_seconds,
-    costliest_branch: field_costs(refusal.costliest_branch),
-    suggestion: refusal.suggestion,
-  }
-
-  text = json.encode_deep(body) catch _ { panic("a query's depth is limited") }
-  response = http.json(429, text)
-  if refusal.wait_seconds is some(seconds) {
-    response.header("retry-after", "{seconds}")
-  } else {
-    response
-  }
 }
 
 data Outcome is Json { counts: Map<Name, Counted> }

@@ -1,37 +1,13 @@
-import json
 import tasks
 import server/scenarios { Reply, kill, move_clock, set_disk_fault, start, stored_rows, wait }
 import ../samples {
-  Api, circular_query, counted, customers_query, orders_query, page, shop_json, shop_query,
-  tags_query,
+  circular_query, counted, customers_query, page, shop_json, shop_query, tags_query, version_query,
 }
 import ../scenes {
-  available, gateway, operator, quote, set_limits, settle, submit, submit_fitted, with_points,
-  with_server, with_shop,
+  available, gateway, operator, set_limits, settle, submit, submit_fitted, with_points, with_shop,
 }
 
 with scenarios
-
-test "a quote is the worst-case cost" {
-  with_shop(() => {
-    expect quote(orders_query(10, 10, 10)).int_at("cost") == 1_332
-    expect quote(circular_query(15)).json_at("cost") == "null"
-  })
-}
-
-test "a query that can't be priced is refused" {
-  with_shop(() => {
-    other_schema = quote(orders_query(1, 1, 1).replace("shop", "bank"))
-    expect other_schema.status() == 422 and other_schema.text_at("error") == "unknown_schema"
-    expect quote(orders_query(1, 101, 1)).text_at("field") == "customers.orders"
-    expect quote(orders_query(1, 0, 1)).status() == 400
-    expect quote(circular_query(500)).status() == 400
-
-    // If one of the two were dropped, the gateway might run the one that wasn't priced.
-    repeated_key = shop_query(`{"tags":{"page_size":1000},"tags":{"page_size":1}}`)
-    expect quote(repeated_key).status() == 400
-  })
-}
 
 test "a request is charged its quote, down to the last point, and a refused one costs nothing" {
   with_shop(() => {
@@ -51,32 +27,6 @@ test "a request is charged its quote, down to the last point, and a refused one 
   })
 }
 
-test "a refusal says how long to wait, if waiting will help" {
-  with_shop(() => {
-    _ = set_limits("ann", 100, 3_600)
-    _ = submit(tags_query(99))
-    refused = submit(tags_query(29))
-    expect refused.int_at("retry_after_seconds") == 30 and refused.header("retry-after") == "30"
-    wait(29s)
-    expect submit(tags_query(29)).status() == 429
-    wait(1s)
-    expect submit(tags_query(29)).status() == 201
-
-    expect submit(tags_query(100)).json_at("retry_after_seconds") == "null"
-  })
-}
-
-test "even the largest allowance can't pay for a request that's too costly to count" {
-  with_points(1_000_000_000_000, () => {
-    refused = submit(circular_query(15))
-    expect refused.status() == 429 and refused.json_at("cost") == "null"
-    expect refused.int_at("least_cost") == 78
-
-    uncuttable = submit(circular_query(15).replace(":100,", `:100,"min_page_size":100,`))
-    expect uncuttable.json_at("least_cost") == "null" and uncuttable.json_at("suggestion") == "null"
-  })
-}
-
 test "requests that arrive together don't spend the same points" {
   with_points(100, () => {
     statuses = simulate(only: [], () => tasks.map_index(4, _ => submit(tags_query(39)).status()))
@@ -93,62 +43,6 @@ test "whatever fails, an acknowledged charge is kept, and a retry isn't charged 
     expect available("ann") == 90
   })
 }
-
-test "a refusal and a quote name the costliest branch" {
-  with_points(100, () => {
-    query = orders_query(10, 10, 10)
-    for reply in [submit(query), quote(query)] {
-      expect reply.int_at("costliest_branch.size") == 3
-      expect reply.json_at("costliest_branch.2") == `{"path":"customers.orders.items","cost":1200}`
-    }
-  })
-}
-
-test "a refusal suggests a smaller request, which is accepted as it stands" {
-  with_points(2_000, () => {
-    _ = submit(tags_query(499))
-    refused = submit(orders_query(100, 50, 20))
-    expect refused.json_at("suggestion.request") == orders_query(11, 10, 10)
-    expect refused.int_at("suggestion.cost") == 1_465
-    expect submit(refused.json_at("suggestion.request")).int_at("cost") == 1_465
-
-    _ = submit(tags_query(26))
-    expect available("ann") == 8
-    expect submit(orders_query(100, 50, 20)).json_at("suggestion") == "null"
-  })
-}
-
-test "a suggestion keeps the request's own keys, and gives page sizes only to lists" {
-  with_points(8, () => {
-    query = shop_query(`{"version":{},"first":{"field":"tags","page_size":900}}`)
-    expect submit(query).json_at("suggestion.request") == query.replace("900", "7")
-  })
-}
-
-test "on any schema, a suggestion that's sent back as it stands is charged what it said" (
-  api: Api,
-  shortfall: u8,
-) {
-  set_time_limit(5m)
-  with_server(() => {
-    expect operator().put("/schemas/api", json.encode(api.schema())).status() == 201
-    query = json.encode_deep(api.query())
-    cost = quote(query).int_at("cost")
-    if cost == 0 { return }
-
-    budget = cost - 1 - shortfall % cost
-    _ = set_limits("ann", budget, 0)
-    refused = submit(query)
-    if refused.json_at("suggestion") == "null" { return }
-
-    suggested = refused.json_at("suggestion.request")
-    expect without_digits(suggested) == without_digits(query)
-    expect submit(suggested).int_at("cost") == refused.int_at("suggestion.cost")
-  })
-}
-
-// A generated request has no digits but those of its page sizes.
-fn without_digits(query: Str) -> List<u8> { query.bytes.filter(byte => not byte.is_digit()) }
 
 test "a request may be 64 KiB long, and counts 1 MiB" {
   with_points(100, () => {
@@ -410,7 +304,7 @@ test "only the fields that a fitted charge keeps count towards the limit, which 
     customers = `"customers":{"page_size":1,"optional":true,"fields":{` + names + "}}"
     for _ in 0..50 {
       receipt = submit_fitted(shop_query(`{"version":{},` + customers + "}"))
-      expect receipt.json_at("request") == shop_query(`{"version":{}}`)
+      expect receipt.json_at("request") == version_query
     }
 
     // Each of these keeps its 2,199 free fields.

@@ -1,15 +1,12 @@
 // Scenes in which a schema has a minimum charge.
 import tasks
-import server/scenarios { Reply, kill, start, wait }
-import ../samples { counted, customers_query, shop_json, shop_query }
+import server/scenarios { Reply, kill, start }
+import ../samples { counted, customers_query, shop_json, version_query }
 import ../scenes {
-  available, gateway, operator, quote, save_minimum, set_limits, settle, submit, submit_fitted,
-  with_points,
+  available, gateway, operator, quote, save_minimum, settle, submit, submit_fitted, with_points,
 }
 
 with scenarios
-
-fn version() -> Text { shop_query(`{"version":{}}`) }
 
 fn shown() -> Reply { gateway().get("/schemas/shop") }
 
@@ -28,7 +25,8 @@ test "a schema is shown with its minimum, unless that's 0" {
 
     expect saved.status() == 200 and saved.body == shown().body
     expect not shown().contains("minimum_charge")
-    expect quote(customers_query(3)).int_at("cost") == 5 and quote(version()).int_at("cost") == 0
+    expect quote(customers_query(3)).int_at("cost") == 5
+      and quote(version_query).int_at("cost") == 0
   })
 }
 
@@ -45,25 +43,6 @@ test "a minimum is a whole number from 0 to 1,000,000" {
   })
 }
 
-test "a small request is quoted the minimum, and a large one is no dearer" {
-  with_points(1_000, minimum: 10, () => {
-    expect quote(customers_query(3)).body
-      == `{"cost":10,"costliest_branch":[{"path":"customers","cost":5}]}`
-    expect quote(customers_query(8)).int_at("cost") == 10
-      and quote(customers_query(9)).int_at("cost") == 11
-    orders = shop_query(`{"customers":{"page_size":100,"fields":{"orders":{"page_size":50}}}}`)
-    expect quote(orders).int_at("cost") == 5_302
-  })
-}
-
-test "the minimum is for the request as a whole, even if its fields are free" {
-  with_points(1_000, minimum: 10, () => {
-    expect quote(version()).body == `{"cost":10,"costliest_branch":[]}`
-    twice = shop_query(`{"customers":{"page_size":3},"more":{"field":"customers","page_size":2}}`)
-    expect quote(twice).int_at("cost") == 10
-  })
-}
-
 test "a small request is charged the minimum on either route, and gets none of it back" {
   with_points(1_000, minimum: 10, () => {
     receipt = submit(customers_query(3))
@@ -72,7 +51,7 @@ test "a small request is charged the minimum on either route, and gets none of i
     expect settle(receipt, counted("customers", 1)).body
       == `{"quoted_cost":10,"actual_cost":10,"refunded":0,"available":990}`
 
-    fitted = submit_fitted(version())
+    fitted = submit_fitted(version_query)
     expect fitted.status() == 201 and fitted.json_at("request") == "null"
     expect fitted.int_at("cost") == 10 and fitted.int_at("available") == 980
   })
@@ -106,49 +85,10 @@ test "a charge is settled at the minimum that it was quoted, even if that has ch
   })
 }
 
-test "a caller who has less than the minimum is offered nothing, and waits for the minimum" {
-  with_points(19, minimum: 10, () => {
-    _ = set_limits("ann", 19, 3_600)
-    expect submit(version()).int_at("available") == 9
-    for query in [version(), customers_query(3), customers_query(100)] {
-      for refused in [submit(query), submit_fitted(query)] {
-        expect refused.status() == 429 and refused.json_at("suggestion") == "null"
-        expect refused.int_at("least_cost") == 10 and refused.int_at("available") == 9
-      }
-
-      expect submit_fitted(query).int_at("retry_after_seconds") == 1
-    }
-
-    refused = submit(customers_query(3))
-    expect refused.int_at("cost") == 10 and refused.int_at("retry_after_seconds") == 1
-    expect refused.json_at("costliest_branch") == `[{"path":"customers","cost":5}]`
-    wait(1s)
-    expect submit_fitted(customers_query(100)).json_at("request") == customers_query(8)
-
-    _ = set_limits("ann", 9, 3_600)
-    expect submit_fitted(version()).json_at("retry_after_seconds") == "null"
-  })
-}
-
-test "a version whose fields cost less than the minimum is suggested and fitted at the minimum" {
-  with_points(15, minimum: 10, () => {
-    query =
-      shop_query(`{"version":{},"customers":{"page_size":50,"min_page_size":50,"optional":true}}`)
-    refused = submit(query)
-    expect refused.int_at("cost") == 52 and refused.int_at("least_cost") == 10
-    expect refused.json_at("suggestion") == `{"cost":10,"request":` + version() + "}"
-    expect submit(query.replace("true", "false")).int_at("least_cost") == 52
-
-    receipt = submit_fitted(query)
-    expect receipt.json_at("request") == version()
-    expect receipt.int_at("cost") == 10 and receipt.int_at("available") == 5
-  })
-}
-
 test "free requests that arrive together each pay the minimum, until it can't be paid" {
   with_points(25, minimum: 10, () => {
     statuses = simulate(only: [], () => tasks.map_index(4, i => {
-      if i < 2 { submit(version()).status() } else { submit_fitted(version()).status() }
+      if i < 2 { submit(version_query).status() } else { submit_fitted(version_query).status() }
     }))
 
     expect statuses.sorted() == [201, 201, 429, 429] and available("ann") == 5
