@@ -13,10 +13,12 @@ import ./costliest
 import ./ledger
 import ./routes/allowances
 import ./routes/charges
+import ./routes/expiry
 import ./routes/keys
 import ./routes/quotes
 import ./routes/room
 import ./routes/schemas
+import ./routes/settlements
 import ./shrink
 import ./state { database }
 
@@ -36,7 +38,9 @@ fn add_routes(edit router: http.Router<Text>) {
   })
 
   // This has the server's larger limit, since counts can be a few times as long as their query.
-  charges.add_settlement_routes(edit router)
+  settlements.add_routes(edit router)
+
+  expiry.add_job(edit router)
   router.health("/healthz", () => true)
 }
 

@@ -2,7 +2,7 @@
 import json
 import server/scenarios { Reply, TestClient, as_user }
 import ./main
-import ./samples { shop_json }
+import ./samples { shop_json, tags_query }
 
 pub fn with_server(scene: fn()) {
   tokens = [
@@ -69,4 +69,12 @@ pub fn submit_fitted(query: Str, caller: Str = "ann", key: Str? = none) -> Reply
 pub fn settle(receipt: Reply, counts: Str, caller: Str = "ann", key: Str? = none) -> Reply {
   path = "/allowances/{caller}/charges/{receipt.text_at("id")}/settlement"
   gateway(key).post(path, "\{\"counts\":{counts}}")
+}
+
+// Gives Ann 100 points, and spends 60 of them on a page of 59 tags.
+pub fn open_charge(refill_per_hour: Int = 0) -> Reply {
+  _ = set_limits("ann", 100, refill_per_hour)
+  receipt = submit(tags_query(59))
+  expect receipt.status() == 201
+  receipt
 }

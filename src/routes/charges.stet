@@ -1,9 +1,7 @@
-// The routes by which gateways have requests charged and settled.
+// The routes by which gateways have requests charged.
 import error
 import json { Json }
 import server/http { Request, Response }
-import server/jobs
-import server/saved_state { Tx }
 import server/verbs { Verbs }
 import ./refusals { refuse }
 import ./room
@@ -12,24 +10,12 @@ import ../access { Gateway }
 import ../cost { Points }
 import ../ledger { Fit, Receipt }
 import ../query { Query }
-import ../schema { Name }
 import ../state { CallerId, State, database }
-import ../usage { Counted }
 
 pub fn add_routes(edit router: http.Router<Text>) {
   router.write("POST /allowances/:caller/charges", charge)
   router.write("POST /allowances/:caller/fitted-charges", charge_fitted)
 }
-
-pub fn add_settlement_routes(edit router: http.Router<Text>) {
-  router.write("POST /allowances/:caller/charges/:id/settlement", settle_charge)
-
-  router.background(
-    () => jobs.when_due(database, state => state.charges.times(it => it.expiry), forget)
-  )
-}
-
-fn forget(edit state: State, edit _tx: Tx, key: (Text, Text)) { state.charges.remove(key) }
 
 // The charge is made inside the change, so that no other request can spend the same points. A
 // refusal is explained outside it, so the request may have become affordable, and is then retried.
@@ -194,38 +180,4 @@ fn follow_clock_back(gateway: Gateway, caller: Str) {
   database.change(gateway, (state, tx) => {
     _ = state.allowances.update(caller, allowance => { allowance = allowance.at(tx.now) })
   })
-}
-
-data Outcome is Json { counts: Map<Name, Counted> }
-
-fn settle_charge(
-  gateway: Gateway,
-  request: Request,
-  caller: CallerId,
-  id: Str,
-  body: http.Body,
-  outcome: http.Later<Outcome>,
-) -> Response {
-  room.for_counts(body.bytes.size, () => close_charge(gateway, request, caller, id, outcome.read()))
-}
-
-fn close_charge(
-  gateway: Gateway,
-  request: Request,
-  caller: Str,
-  id: Str,
-  outcome: Outcome,
-) -> Response {
-  room.write(request, gateway, (state, tx) => {
-    http.json_of(200, ledger.settle(edit state, caller, id, outcome.counts, tx.now))
-  }) catch error.Error { status: 507, .. } {
-    // A key can take more memory than closing its charge frees, and a plain change saves none. The
-    // refund still happens only once, since a repeat finds no open charge.
-    settlement = database.change(gateway, (state, tx) => {
-      tx.allow_when_full()
-      ledger.settle(edit state, caller, id, outcome.counts, tx.now)
-    })
-
-    http.json_of(200, settlement)
-  }
 }

@@ -1,10 +1,11 @@
 import tasks
-import server/scenarios { Reply, kill, move_clock, set_disk_fault, start, stored_rows, wait }
+import server/scenarios { kill, move_clock, set_disk_fault, start, stored_rows, wait }
 import ../samples {
-  circular_query, counted, customers_query, page, shop_json, shop_query, tags_query, version_query,
+  counted, customers_query, page, shop_json, shop_query, tags_query, version_query,
 }
 import ../scenes {
-  available, gateway, operator, set_limits, settle, submit, submit_fitted, with_points, with_shop,
+  available, gateway, open_charge, operator, set_limits, settle, submit, submit_fitted, with_points,
+  with_shop,
 }
 
 with scenarios
@@ -54,99 +55,6 @@ test "a request may be 64 KiB long, and counts 1 MiB" {
     settlement = "/allowances/ann/charges/{id}/settlement"
     expect gateway().post(settlement, `{"counts":{}}`.pad_end(1_048_577)).status() == 413
     expect gateway().post(settlement, `{"counts":{}}`.pad_end(1_048_576)).status() == 200
-  })
-}
-
-// Gives Ann 100 points, and spends 60 of them on a page of 59 tags.
-fn open_charge(refill_per_hour: Int = 0) -> Reply {
-  _ = set_limits("ann", 100, refill_per_hour)
-  receipt = submit(tags_query(59))
-  expect receipt.status() == 201
-  receipt
-}
-
-test "the unused part comes back once, to the caller who paid" {
-  with_shop(() => {
-    receipt = open_charge()
-    _ = set_limits("bo", 100, 0)
-    expect settle(receipt, counted("tags", 9), caller: "bo").text_at("error") == "no_open_charge"
-    expect settle(receipt, counted("tags", 9)).body
-      == `{"quoted_cost":60,"actual_cost":10,"refunded":50,"available":90}`
-    expect settle(receipt, counted("tags", 9)).status() == 404
-    expect available("ann") == 90
-  })
-}
-
-test "counts over the page size are refused, and can be corrected" {
-  with_shop(() => {
-    receipt = open_charge()
-    expect settle(receipt, counted("tags", 60)).status() == 422
-    expect settle(receipt, counted("tags", -1)).status() == 400
-    expect available("ann") == 40
-    expect settle(receipt, counted("tags", 59)).int_at("refunded") == 0
-  })
-}
-
-test "a refund stops at the ceiling, after a refill or after the ceiling is lowered" {
-  with_shop(() => {
-    receipt = open_charge(refill_per_hour: 3_600)
-    wait(55s)
-    settled = settle(receipt, counted("tags", 0))
-    expect settled.int_at("refunded") == 5 and settled.int_at("available") == 100
-
-    next = open_charge()
-    _ = set_limits("ann", 50, 0)
-    expect settle(next, counted("tags", 0)).int_at("available") == 50
-  })
-}
-
-test "a charge is settled at the prices that it was quoted" {
-  with_shop(() => {
-    receipt = open_charge()
-    dearer = shop_json.replace(`"Tag": {"cost": 1}`, `"Tag": {"cost": 50}`)
-    expect operator().put("/schemas/shop", dearer).status() == 200
-    expect submit(tags_query(1)).int_at("cost") == 51
-    expect settle(receipt, counted("tags", 9)).int_at("actual_cost") == 10
-  })
-}
-
-test "a new allowance isn't refunded what a removed one paid" {
-  with_shop(() => {
-    receipt = open_charge()
-    expect operator().delete("/allowances/ann").status() == 204
-    _ = open_charge()
-    expect settle(receipt, counted("tags", 0)).status() == 404
-  })
-}
-
-test "settlements that arrive together refund once, beside a new charge" {
-  with_shop(() => {
-    receipt = open_charge()
-    statuses = simulate(only: [], () => tasks.map_index(3, i => {
-      if i == 0 {
-        submit(tags_query(4)).status()
-      } else {
-        settle(receipt, counted("tags", 49)).status()
-      }
-    }))
-
-    expect statuses.sorted() == [200, 201, 404]
-    expect available("ann") == 45
-  })
-}
-
-test "a refund, a charge and a lower ceiling that arrive together act as if in some order" {
-  with_shop(() => {
-    receipt = open_charge()
-    replies = simulate(only: [], () => tasks.map_index(3, i => match i {
-      0 => settle(receipt, counted("tags", 9))
-      1 => submit(tags_query(44))
-      else => set_limits("ann", 50, 0)
-    }))
-
-    // She has 40 points. The refund is 50, and the new charge of 45 can only come after it.
-    outcome = (replies[0].int_at("refunded"), replies[1].status(), available("ann"))
-    expect outcome is (50, 201, 45) | (50, 201, 5) | (10, 201, 5) | (50, 429, 50) | (10, 429, 50)
   })
 }
 
@@ -201,29 +109,6 @@ test "whatever fails, an acknowledged refund is kept, and a retry isn't refunded
     if reply.end is :status(200) { expect available("ann") == 50 }
     _ = settle(receipt, counted("tags", 49))
     expect available("ann") == 50
-  })
-}
-
-test "the deepest request can be suggested, stored and settled" {
-  with_points(1_000_000, () => {
-    deepest = circular_query(15).replace(`"fields":{}`, `"fields":{"credit":{}}`)
-    receipt = submit(submit(deepest).json_at("suggestion.request"))
-    kill()
-    start([])
-    expect settle(receipt, counted("customers", 0)).int_at("available") == 999_998
-  })
-}
-
-test "a charge that isn't settled in ten minutes stands in full, and is forgotten" {
-  with_shop(() => {
-    (early, late) = (open_charge(), submit(tags_query(19)))
-    wait(599s)
-    expect settle(early, counted("tags", 49)).int_at("refunded") == 10
-    expect stored_rows("charges").size == 1
-    wait(5s)
-    expect settle(late, counted("tags", 0)).status() == 404
-    expect available("ann") == 30
-    expect stored_rows("charges").is_empty()
   })
 }
 
@@ -368,19 +253,6 @@ test "a clock that's set back keeps the balance that was last saved, but not the
     move_clock(-1h)
     expect available("ann") == 40
     expect submit(tags_query(39)).int_at("available") == 0
-  })
-}
-
-test "a field that's asked for twice is counted under each of its keys" {
-  with_points(1_000, () => {
-    twice = `{"customers":{"page_size":10},"recent":{"field":"customers","page_size":5}}`
-    receipt = submit(shop_query(twice))
-    expect receipt.int_at("cost") == 19
-    refused = settle(receipt, counted("recent", 6))
-    expect refused.status() == 422 and refused.text_at("error") == "over_page_size"
-    expect refused.text_at("field") == "recent"
-    expect settle(receipt, counted("recent", 2)).body
-      == `{"quoted_cost":19,"actual_cost":16,"refunded":3,"available":984}`
   })
 }
 

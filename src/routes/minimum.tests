@@ -57,34 +57,6 @@ test "a small request is charged the minimum on either route, and gets none of i
   })
 }
 
-test "a large request is refunded down to the minimum, even after a restart" {
-  with_points(1_000, minimum: 10, () => {
-    receipt = submit(customers_query(100))
-    expect receipt.int_at("cost") == 102
-    kill()
-    start([])
-    expect settle(receipt, counted("customers", 0)).body
-      == `{"quoted_cost":102,"actual_cost":10,"refunded":92,"available":990}`
-    expect settle(submit(customers_query(100)), counted("customers", 20)).body
-      == `{"quoted_cost":102,"actual_cost":22,"refunded":80,"available":968}`
-  })
-}
-
-test "a charge is settled at the minimum that it was quoted, even if that has changed or gone" {
-  with_points(1_000, minimum: 10, () => {
-    (small, large) = (submit(customers_query(3)), submit(customers_query(100)))
-    changed = match each("0", "500", "gone") {
-      "gone" => operator().delete("/schemas/shop")
-      minimum => save_minimum(minimum)
-    }
-
-    expect changed.status() is 200 | 204
-    expect settle(small, counted("customers", 0)).int_at("actual_cost") == 10
-    expect settle(large, counted("customers", 0)).int_at("actual_cost") == 10
-    expect available("ann") == 980
-  })
-}
-
 test "free requests that arrive together each pay the minimum, until it can't be paid" {
   with_points(25, minimum: 10, () => {
     statuses = simulate(only: [], () => tasks.map_index(4, i => {
