@@ -14,6 +14,7 @@ import ./ledger
 import ./routes/allowances
 import ./routes/charges
 import ./routes/expiry
+import ./routes/fitted
 import ./routes/keys
 import ./routes/quotes
 import ./routes/room
@@ -35,6 +36,7 @@ fn add_routes(edit router: http.Router<Text>) {
   router.with(http.Options { max_body: 65_536 }, group => {
     quotes.add_routes(edit group)
     charges.add_routes(edit group)
+    fitted.add_routes(edit group)
   })
 
   // This has the server's larger limit, since counts can be a few times as long as their query.

@@ -1,20 +1,18 @@
-// The routes by which gateways have requests charged.
-import error
-import json { Json }
+// The route by which a gateway has a request charged as it stands, or refused.
+import json
 import server/http { Request, Response }
 import server/verbs { Verbs }
+import ../access { Gateway }
+import ../ledger { Receipt }
+import ../query { Query }
+import ../state { CallerId, database }
+import ./clock { follow_clock_back }
 import ./refusals { refuse }
 import ./room
 import ./turns
-import ../access { Gateway }
-import ../cost { Points }
-import ../ledger { Fit, Receipt }
-import ../query { Query }
-import ../state { CallerId, State, database }
 
 pub fn add_routes(edit router: http.Router<Text>) {
   router.write("POST /allowances/:caller/charges", charge)
-  router.write("POST /allowances/:caller/fitted-charges", charge_fitted)
 }
 
 // The charge is made inside the change, so that no other request can spend the same points. A
@@ -45,139 +43,4 @@ fn accept(receipt: Receipt) -> Response {
   claim result.status == 201 and result.bytes() is some(text) and json.spells(text, receipt)
 
   http.json_of(201, receipt)
-}
-
-// Fitting can be slow, so it's done in a read, and its points may be gone before the change. A busy
-// caller's other charges could take them every time, so after the first time those have to wait.
-fn charge_fitted(gateway: Gateway, request: Request, caller: CallerId, query: Query) -> Response {
-  follow_clock_back(gateway, caller)
-  var response = turns.together(caller, () => {
-    try_fit(gateway, request, caller, query, :whole)
-      else try_fit(gateway, request, caller, query, current_fit(request, caller, query))
-  })
-
-  loop {
-    if response is some(reply) { return reply }
-    response = turns.alone(caller, () => {
-      try_fit(gateway, request, caller, query, current_fit(request, caller, query))
-    })
-  }
-}
-
-fn current_fit(request: Request, caller: Str, query: Query) -> Fit {
-  now = Clock.now()
-
-  // If the query can't be submitted, charging it whole fails in the same way, unless it's a repeat.
-  database.read(request, state => ledger.fit(state, caller, query, now) catch _ { :whole })
-}
-
-// Returns none if the fit no longer holds. Even a refusal goes through a write, since a twin with
-// the same idempotency key may be what spent the points, and its receipt is then the answer.
-fn try_fit(gateway: Gateway, request: Request, caller: Str, query: Query, fit: Fit) -> Response? {
-  repeat_key = request.header("idempotency-key").map(key => "{gateway.id}:{key}")
-  response = room.write(request, gateway, (state, tx) => {
-    take_fit(edit state, caller, tx.new_id(), query, fit, tx.now, repeat_key) else {
-      tx.rollback()  // so that this request may write again
-      http.empty(429)
-    }
-  }) catch error.Error(e) {
-    // The store doesn't keep a long response if memory is half full. But a gateway can't run what
-    // it has paid for without the receipt, so that's written again from the open charge.
-    if e.code != "already_done" { fail e }
-    (key, now) = (repeat_key else fail e, Clock.now())
-    found = database.read(request, state => ledger.repeat(state, key, query, now))
-    (receipt, version) = found else fail e
-    accept_fitted(receipt, version).as_repeat()
-  }
-
-  if response.status != 429 { return response }
-  if fit is :refused(refusal) { refuse(refusal) } else { none }
-}
-
-// `request` is the version that the gateway must run, or null if that's the one that it sent.
-data FittedReceipt {
-  id: Text,
-  cost: Points,
-  available: Points,
-  expires_at: Moment,
-  request: Query?,
-}
-
-FittedReceipt is Json { writes_null = true }
-
-spec fn is_fitted_receipt(response: Response, receipt: Receipt, request: Query?) -> Bool {
-  response.status == 201 and response.bytes() is some(text) and any told: FittedReceipt {
-    json.spells(text, told)
-      and (told.id, told.cost, told.available) == (receipt.id, receipt.cost, receipt.available)
-      and told.expires_at == receipt.expires_at
-      and identical(told.request, request)
-  }
-}
-
-spec fn version_in(fit: Fit) -> Query? {
-  if fit is :cut(version) { version.request } else { none }
-}
-
-// Returns none if the balance or the prices have changed, so that `fit` no longer holds. The change
-// then has to be rolled back.
-fn take_fit(
-  edit state: State,
-  caller: Str,
-  id: Str,
-  query: Query,
-  fit: Fit,
-  now: Moment,
-  repeat_key: Str?,
-) -> Response? {
-  spec to_run = version_in(fit) else query
-  spec quoted = (old state).quote(to_run) else 0
-  spec had = (old state).allowances.row(caller)?.at(now).available() else 0
-  claim if succeeds {
-    (result is not none) == match fit {
-      :whole => quoted <= had
-      :cut(version) => quoted <= had and quoted == version.cost
-      :refused(_) => false
-    }
-  }
-
-  // It takes exactly the quote of the request that the gateway is told to run.
-  claim if succeeds and result is some(response) {
-    state.allowances.row(caller)?.available() == some(had - quoted)
-      and state.charges.row((caller, id)) is some(open)
-      and (old state).is_plan_of(to_run, open.plan)
-      and (old state).schemas.row(to_run.schema)?.minimum_charge == some(open.minimum)
-      and any receipt: Receipt {
-        (receipt.id, receipt.cost, receipt.expires_at) == (id, quoted, open.expires_at)
-          and receipt.available == had - quoted
-          and is_fitted_receipt(response, receipt, version_in(fit))
-      }
-  }
-
-  match fit {
-    :whole => accept_fitted(try ledger.charge(edit state, caller, id, query, now), none)
-    :cut(version) => {
-      receipt = try ledger.charge(edit state, caller, id, version.request, now, repeat_key)
-      if receipt.cost != version.cost { return none }
-      accept_fitted(receipt, version.request)
-    }
-    :refused(_) => none
-  }
-}
-
-fn accept_fitted(receipt: Receipt, take request: Query?) -> Response {
-  claim is_fitted_receipt(result, receipt, old request)
-
-  Receipt { id, cost, available, expires_at } = receipt
-  body = FittedReceipt { id, cost, available, expires_at, request }
-  http.json(201, json.encode_deep(body) catch _ { panic("a query's depth is limited") })
-}
-
-// An allowance refills from when it was last saved, and a refusal saves nothing. So without this,
-// one that was emptied while the clock ran ahead would stay empty until that date came round.
-fn follow_clock_back(gateway: Gateway, caller: Str) {
-  saved = database.state().allowances.get(caller) else return
-  if saved.as_of <= Clock.now() { return }
-  database.change(gateway, (state, tx) => {
-    _ = state.allowances.update(caller, allowance => { allowance = allowance.at(tx.now) })
-  })
 }

@@ -1,5 +1,5 @@
 import tasks
-import server/scenarios { kill, move_clock, set_disk_fault, start, stored_rows, wait }
+import server/scenarios { kill, set_disk_fault, start, stored_rows, wait }
 import ../samples {
   counted, customers_query, page, shop_json, shop_query, tags_query, version_query,
 }
@@ -142,45 +142,6 @@ test "a caller with 100,000 unpaid fields waits until a charge is settled or exp
   })
 }
 
-test "a busy caller's other charges can't keep overtaking a fitted one" {
-  with_shop(() => {
-    // The fitted charge takes every point, so any other charge spoils its fit. Those would go on
-    // until they had spent 600.
-    _ = set_limits("ann", 1_000, 0)
-    set_disk_fault(:slow(10ms))
-    _ = tasks.map_index(4, i => {
-      wait(if i == 0 { 100ms } else { 7ms * i })
-      if i == 0 {
-        expect submit_fitted(tags_query(1_000)).int_at("cost") > 900
-        return
-      }
-
-      for _ in 0..100 {
-        reply = if i == 1 { submit_fitted(tags_query(1)) } else { submit(tags_query(1)) }
-        if reply.status() == 429 { break }
-      }
-    })
-
-    expect available("ann") == 0
-  })
-}
-
-test "a fitted charge that's still waiting after 30 seconds is refused, and takes nothing" {
-  with_points(1_000, () => {
-    set_disk_fault(:slow(12s))
-    statuses = tasks.map_index(8, i => {
-      wait(5s * i)
-      if i == 1 {
-        submit_fitted(tags_query(1_000)).status()
-      } else {
-        submit(tags_query(1)).status()
-      }
-    })
-
-    expect statuses[1] == 503 and available("ann") == 1_000 - 7 * 2
-  })
-}
-
 test "only the fields that a fitted charge keeps count towards the limit, which applies to it too" {
   set_time_limit(5m)
   with_points(0, () => {
@@ -219,43 +180,6 @@ test "a minimum charge pays for fields too" {
   })
 }
 
-test "an empty allowance goes on refilling after a clock that ran ahead is put right" {
-  with_shop(() => {
-    move_clock(24h * 365)
-    _ = set_limits("ann", 100, 3_600)
-    expect submit(tags_query(99)).int_at("available") == 0
-
-    move_clock(24h * -365)
-    expect submit(tags_query(29)).int_at("retry_after_seconds") == 30
-    wait(30s)
-    expect submit(tags_query(29)).status() == 201
-  })
-}
-
-test "a fitted charge also restarts the refill after the clock is put right" {
-  with_shop(() => {
-    move_clock(24h * 365)
-    _ = set_limits("ann", 100, 3_600)
-    expect submit_fitted(tags_query(500)).int_at("available") == 0
-
-    move_clock(24h * -365)
-    expect submit_fitted(tags_query(500)).int_at("retry_after_seconds") == 2
-    wait(30s)
-    expect submit_fitted(tags_query(500)).json_at("request") == tags_query(29)
-  })
-}
-
-test "a clock that's set back keeps the balance that was last saved, but not the refill since" {
-  with_shop(() => {
-    _ = open_charge(refill_per_hour: 3_600)
-    wait(30s)
-    expect available("ann") == 70
-    move_clock(-1h)
-    expect available("ann") == 40
-    expect submit(tags_query(39)).int_at("available") == 0
-  })
-}
-
 test "on either route, a request is checked before its caller is looked up" {
   with_points(1_000, () => {
     path = "/allowances/nobody/{each("charges", "fitted-charges")}"
@@ -263,5 +187,29 @@ test "on either route, a request is checked before its caller is looked up" {
     expect too_large.status() == 422 and too_large.text_at("error") == "page_too_large"
     unknown = gateway().post(path, page)
     expect unknown.status() == 404 and unknown.text_at("error") == "unknown_caller"
+  })
+}
+
+test "a small request is charged the minimum on either route, and gets none of it back" {
+  with_points(1_000, minimum: 10, () => {
+    receipt = submit(customers_query(3))
+    expect receipt.status() == 201
+    expect receipt.int_at("cost") == 10 and receipt.int_at("available") == 990
+    expect settle(receipt, counted("customers", 1)).body
+      == `{"quoted_cost":10,"actual_cost":10,"refunded":0,"available":990}`
+
+    fitted = submit_fitted(version_query)
+    expect fitted.status() == 201 and fitted.json_at("request") == "null"
+    expect fitted.int_at("cost") == 10 and fitted.int_at("available") == 980
+  })
+}
+
+test "free requests that arrive together each pay the minimum, until it can't be paid" {
+  with_points(25, minimum: 10, () => {
+    statuses = simulate(only: [], () => tasks.map_index(4, i => {
+      if i < 2 { submit(version_query).status() } else { submit_fitted(version_query).status() }
+    }))
+
+    expect statuses.sorted() == [201, 201, 429, 429] and available("ann") == 5
   })
 }

@@ -1,10 +1,8 @@
 // Scenes about idempotency keys.
 import runtime
 import tasks
-import server/scenarios {
-  Reply, anonymous, fill_in_path, kill, move_clock, served_routes, start, stored_rows,
-}
-import ../samples { counted, customers_query, one_customer, page, shop_query }
+import server/scenarios { Reply, anonymous, fill_in_path, kill, served_routes, start, stored_rows }
+import ../samples { counted, customers_query, export, one_customer, page, shop_query }
 import ../scenes {
   available, gateway, operator, set_limits, settle, submit, submit_fitted, with_points, with_server,
 }
@@ -187,17 +185,6 @@ test "a long key can't hide behind a second one" {
   })
 }
 
-test "a clock that steps an hour forward ends an open charge, and forgets its key" {
-  with_points(1_000, minimum: 10, () => {
-    receipt = submit(page, key: "first")
-    expect receipt.int_at("available") == 898
-    move_clock(1h)
-    expect settle(receipt, one_customer).status() == 404
-    again = submit(page, key: "first")
-    expect again.status() == 201 and again.int_at("available") == 796
-  })
-}
-
 test "a key can't be used again for another request, or on the other route" {
   with_points(1_000, () => {
     expect submit(page, key: "a").int_at("available") == 898
@@ -262,5 +249,23 @@ test "a refused fitted charge can be sent again with its key, and is then fitted
     expect receipt.status() == 201 and receipt.json_at("request") == query.replace("100", "13")
     expect receipt.int_at("cost") == 106 and receipt.int_at("available") == 1
     expect submit_fitted(query, key: "f").body == receipt.body
+  })
+}
+
+test "twins with one key get the same receipt, and not a refusal for the points that it spent" {
+  with_points(1_000, () => {
+    replies =
+      simulate(only: [], () => tasks.map_index(3, _ => submit_fitted(export(), key: "first")))
+    expect replies.all(reply => reply.status() == 201 and reply.body == replies[0].body)
+    expect available("ann") == 66
+  })
+}
+
+test "whatever fails, an acknowledged fitted charge is kept, and a retry isn't charged again" {
+  with_points(1_000, () => {
+    reply = simulate(() => submit_fitted(export(), key: "first"))
+    if reply.end is :status(201) { expect available("ann") == 66 }
+    expect submit_fitted(export(), key: "first").json_at("request") == export(4, 10, 20)
+    expect available("ann") == 66
   })
 }

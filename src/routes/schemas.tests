@@ -1,6 +1,6 @@
-import server/scenarios { anonymous, kill, start }
-import ../samples { shop_json }
-import ../scenes { client, gateway, operator, with_server }
+import server/scenarios { Reply, anonymous, kill, start }
+import ../samples { customers_query, shop_json, version_query }
+import ../scenes { client, gateway, operator, quote, save_minimum, with_points, with_server }
 
 with scenarios
 
@@ -69,5 +69,40 @@ test "a schema with no minimum charge is shown with its empty parts written out"
       expect operator().put("/schemas/shop", sent).body == expected
       expect gateway().get("/schemas/shop").body == expected
     }
+  })
+}
+
+fn get_shop() -> Reply { gateway().get("/schemas/shop") }
+
+test "a schema is shown with its minimum, unless that's 0" {
+  with_points(1_000, minimum: 10, () => {
+    expect get_shop().int_at("minimum_charge") == 10
+    kill()
+    start([])
+    expect get_shop().int_at("minimum_charge") == 10
+
+    saved = if each(true, false) {
+      save_minimum("0")
+    } else {
+      operator().put("/schemas/shop", shop_json)
+    }
+
+    expect saved.status() == 200 and saved.body == get_shop().body
+    expect not get_shop().contains("minimum_charge")
+    expect quote(customers_query(3)).int_at("cost") == 5
+      and quote(version_query).int_at("cost") == 0
+  })
+}
+
+test "a minimum is a whole number from 0 to 1,000,000" {
+  with_points(1_000, minimum: 10, () => {
+    before = get_shop().body
+    for minimum in ["-1", "2.5", `"10"`, "null", "1000001"] {
+      expect save_minimum(minimum).status() == 400
+      expect get_shop().body == before
+    }
+
+    expect save_minimum("1000000").int_at("minimum_charge") == 1_000_000
+    expect quote(customers_query(3)).int_at("cost") == 1_000_000
   })
 }

@@ -1,8 +1,10 @@
-// Scenes in which a request says what may be cut.
 import tasks
-import server/scenarios { kill, start, wait }
-import ../samples { counted, export, shop_json, shop_query }
-import ../scenes { available, operator, set_limits, settle, submit, submit_fitted, with_points }
+import server/scenarios { kill, set_disk_fault, start, wait }
+import ../samples { counted, customers_query, export, shop_json, shop_query, tags_query }
+import ../scenes {
+  available, operator, save_minimum, set_limits, settle, submit, submit_fitted, with_points,
+  with_shop,
+}
 
 with scenarios
 
@@ -109,20 +111,58 @@ test "a fitted charge goes by one set of prices, even if they change meanwhile" 
   })
 }
 
-test "twins with one key get the same receipt, and not a refusal for the points that it spent" {
-  with_points(1_000, () => {
-    replies =
-      simulate(only: [], () => tasks.map_index(3, _ => submit_fitted(export(), key: "first")))
-    expect replies.all(reply => reply.status() == 201 and reply.body == replies[0].body)
-    expect available("ann") == 66
+test "a fitted charge goes by one minimum, even if that changes meanwhile" {
+  with_points(50, minimum: 10, () => {
+    minimum = each(30, 60)
+    replies = simulate(only: [], () => tasks.map_index(2, i => {
+      if i == 0 { submit_fitted(customers_query(100)) } else { save_minimum("{minimum}") }
+    }))
+
+    if replies[0].status() == 429 {
+      expect (minimum, replies[0].int_at("least_cost"), available("ann")) == (60, 60, 50)
+    } else {
+      expect replies[0].json_at("request") == customers_query(48)
+      kept = settle(replies[0], counted("customers", 0)).int_at("actual_cost")
+      expect (minimum, kept, available("ann")) is (_, 10, 40) | (30, 30, 20)
+    }
   })
 }
 
-test "whatever fails, an acknowledged fitted charge is kept, and a retry isn't charged again" {
+test "a busy caller's other charges can't keep overtaking a fitted one" {
+  with_shop(() => {
+    // The fitted charge takes every point, so any other charge spoils its fit. Those would go on
+    // until they had spent 600.
+    _ = set_limits("ann", 1_000, 0)
+    set_disk_fault(:slow(10ms))
+    _ = tasks.map_index(4, i => {
+      wait(if i == 0 { 100ms } else { 7ms * i })
+      if i == 0 {
+        expect submit_fitted(tags_query(1_000)).int_at("cost") > 900
+        return
+      }
+
+      for _ in 0..100 {
+        reply = if i == 1 { submit_fitted(tags_query(1)) } else { submit(tags_query(1)) }
+        if reply.status() == 429 { break }
+      }
+    })
+
+    expect available("ann") == 0
+  })
+}
+
+test "a fitted charge that's still waiting after 30 seconds is refused, and takes nothing" {
   with_points(1_000, () => {
-    reply = simulate(() => submit_fitted(export(), key: "first"))
-    if reply.end is :status(201) { expect available("ann") == 66 }
-    expect submit_fitted(export(), key: "first").json_at("request") == export(4, 10, 20)
-    expect available("ann") == 66
+    set_disk_fault(:slow(12s))
+    statuses = tasks.map_index(8, i => {
+      wait(5s * i)
+      if i == 1 {
+        submit_fitted(tags_query(1_000)).status()
+      } else {
+        submit(tags_query(1)).status()
+      }
+    })
+
+    expect statuses[1] == 503 and available("ann") == 1_000 - 7 * 2
   })
 }
