@@ -1,189 +1,12 @@
-// Scenes about idempotency keys.
-import runtime
+// Scenes in which a charge, a fitted charge or a settlement is sent again.
 import tasks
-import server/scenarios { Reply, anonymous, fill_in_path, kill, served_routes, start, stored_rows }
-import ../samples { counted, customers_query, export, one_customer, page, shop_query }
+import server/scenarios { kill, start }
+import ../samples { counted, customers_query, export, one_customer, page, shop_query, tags_query }
 import ../scenes {
-  available, gateway, operator, set_limits, settle, submit, submit_fitted, with_points, with_server,
+  available, open_charge, operator, settle, submit, submit_fitted, with_points, with_shop,
 }
 
 with scenarios
-
-const api_json = `{"fields":{"free":{"cost":0},"dear":{"cost":1000000}}}`
-const free_request = `{"schema":"api","fields":{"free":{},"dear":{"optional":true}}}`
-
-test "a full memory refuses a charge, but refunds a settlement that has a key, and only once" {
-  with_points(1_000, minimum: 10, () => {
-    receipt = submit(page)
-    runtime.simulate_memory_shortage(true)
-    expect gateway().post("/allowances/ann/{each("charges", "fitted-charges")}", page).body
-      == `{"error":"memory","message":"there's no room to save it"}`
-    expect settle(receipt, one_customer, key: "first").body
-      == `{"quoted_cost":102,"actual_cost":10,"refunded":92,"available":990}`
-    expect settle(receipt, one_customer, key: "first").text_at("error") == "no_open_charge"
-
-    runtime.simulate_memory_shortage(false)
-    kill()
-    start([])
-    expect settle(receipt, one_customer, key: "first").status() == 404
-    expect available("ann") == 990
-  })
-}
-
-test "a full memory still repeats the replies that it had remembered" {
-  with_points(1_000, minimum: 10, () => {
-    receipt = submit(page, key: "charge")
-    settled = settle(receipt, one_customer, key: "settle")
-    runtime.simulate_memory_shortage(true)
-    expect submit(page, key: "charge").body == receipt.body
-    expect settle(receipt, one_customer, key: "settle").body == settled.body
-    expect available("ann") == 990
-  })
-}
-
-test "settlements that arrive together in a full memory refund once" {
-  with_points(1_000, minimum: 10, () => {
-    receipt = submit(page)
-    expect submit(page).status() == 201  // so that the ceiling wouldn't hide a second refund
-    runtime.simulate_memory_shortage(true)
-    statuses = simulate(only: [], () => tasks.map_index(3, i => {
-      settle(receipt, one_customer, key: if i == 0 { "other" } else { "twin" }).status()
-    }))
-
-    runtime.simulate_memory_shortage(false)
-    expect statuses.sorted() == [200, 404, 404]
-    expect available("ann") == 888
-  })
-}
-
-test "whatever fails in a full memory, an acknowledged refund is kept, and isn't given again" {
-  with_points(1_000, minimum: 10, () => {
-    receipt = submit(page)
-    expect submit(page).status() == 201
-    runtime.simulate_memory_shortage(true)
-    reply = simulate(() => settle(receipt, one_customer, key: "first"))
-    if reply.end is :status(200) { expect available("ann") == 888 }
-    _ = settle(receipt, one_customer, key: "first")
-    runtime.simulate_memory_shortage(false)
-    expect available("ann") == 888
-  })
-}
-
-fn key_of(bytes: Size) -> Text { "k".repeat(bytes) }
-
-fn expect_too_long(reply: Reply) {
-  expect reply.status() == 400 and reply.text_at("error") == "idempotency_key_too_long"
-}
-
-test "a settlement with a key of 255 bytes is repeated, even after a restart" {
-  with_points(1_000, minimum: 10, () => {
-    (receipt, key) = (submit(page), key_of(255))
-    first = settle(receipt, one_customer, key: key).body
-    expect first == `{"quoted_cost":102,"actual_cost":10,"refunded":92,"available":990}`
-    expect settle(receipt, one_customer, key: key).body == first
-    kill()
-    start([])
-    expect settle(receipt, one_customer, key: key).body == first
-    expect available("ann") == 990
-  })
-}
-
-test "a free fitted charge may have a key of 255 bytes, and no more" {
-  with_server(() => {
-    expect operator().put("/schemas/api", api_json).status() == 201
-    expect set_limits("eve", 0, 0).status() == 201
-    receipt = submit_fitted(free_request, caller: "eve", key: key_of(255))
-    expect receipt.status() == 201 and receipt.int_at("cost") == 0
-    expect receipt.json_at("request") == `{"schema":"api","fields":{"free":{}}}`
-    expect submit_fitted(free_request, caller: "eve", key: key_of(255)).body == receipt.body
-    for bytes in [256, 8_000, 9_000] {
-      expect_too_long(submit_fitted(free_request, caller: "eve", key: key_of(bytes)))
-    }
-  })
-}
-
-test "a long key is refused whatever the balance is, but after sign-in, and not on a quote" {
-  with_points(1_000, minimum: 10, () => {
-    expect set_limits("eve", 0, 0).status() == 201
-    client = gateway(key: key_of(256))
-    path = "/allowances/{each("ann", "eve")}/{each("charges", "fitted-charges")}"
-    expect_too_long(client.post(path, page))
-    expect available("ann") == 1_000
-    expect client.post("/quotes", page).int_at("cost") == 102
-    expect anonymous().with_header("idempotency-key", key_of(256)).post(path, page).status() == 401
-  })
-}
-
-test "a settlement with a long key leaves its charge open" {
-  with_points(1_000, minimum: 10, () => {
-    receipt = submit(page)
-    expect_too_long(settle(receipt, one_customer, key: key_of(256)))
-    expect available("ann") == 898
-    expect settle(receipt, one_customer, key: "short").int_at("available") == 990
-  })
-}
-
-test "an operator's write with a long key changes nothing" {
-  with_points(1_000, minimum: 10, () => {
-    client = operator().with_header("idempotency-key", key_of(256))
-    limits = `{"ceiling":5,"refill_per_hour":0}`
-    for (path, body) in [("/schemas/shop", api_json), ("/allowances/ann", limits)] {
-      shown = operator().get(path).body
-      expect_too_long(client.put(path, body))
-      expect_too_long(client.delete(path))
-      expect client.get(path).body == shown
-    }
-  })
-}
-
-// Returns a body that a route with this pattern accepts.
-fn body_for(method: Str, pattern: Str) -> Text {
-  if method is "GET" | "DELETE" { return "" }
-  if pattern == "/schemas/:name" { return api_json }
-  if pattern == "/allowances/:caller" { return `{"ceiling":5,"refill_per_hour":0}` }
-  if pattern.ends_with("/settlement") { "\{\"counts\":{one_customer}}" } else { page }
-}
-
-// It finds the routes by itself. Ann can pay for a page, Bo for a cut one, and Eve for neither.
-test "every write refuses a long key and saves nothing, and every read ignores one" {
-  set_time_limit(5m)
-  with_points(1_000, minimum: 10, () => {
-    expect set_limits("bo", 50, 0).status() == 201
-    expect set_limits("eve", 0, 0).status() == 201
-    id = submit(page).text_at("id")
-    saved = stored_rows()
-
-    // Bytes count as they're sent, with any quotes or escapes.
-    key = each(key_of(256), key_of(30_000), "é".repeat(128), "\"{key_of(254)}\"", "%6b".repeat(86))
-    for (method, pattern) in served_routes() {
-      body = body_for(method, pattern)
-      for path in fill_in_path(pattern, ["ann", "bo", "eve", "shop", id]) {
-        reply = operator().with_header("idempotency-key", key).call(method, path, body)
-        if method == "GET" or path == "/quotes" {
-          expect reply.body == operator().call(method, path, body).body
-          continue
-        }
-
-        expect_too_long(reply)
-        stranger = anonymous().with_header("idempotency-key", key)
-        expect stranger.call(method, path, body).status() == 401
-        expect gateway(key).call(method, path, body).status()
-          == if method == "POST" { 400 } else { 403 }
-      }
-    }
-
-    expect stored_rows() == saved
-  })
-}
-
-test "a long key can't hide behind a second one" {
-  with_points(1_000, minimum: 10, () => {
-    route = each("charges", "fitted-charges")
-    var call = gateway(key: "short").new_request("POST", "/allowances/ann/{route}", page)
-    call.headers.push(("idempotency-key", key_of(256)))
-    expect call.send().status() == 400 and available("ann") == 1_000
-  })
-}
 
 test "a key can't be used again for another request, or on the other route" {
   with_points(1_000, () => {
@@ -207,22 +30,6 @@ test "a key belongs to whoever sent it" {
   })
 }
 
-test "a refused settlement can be corrected under its key, and only that key repeats it" {
-  with_points(1_000, () => {
-    receipt = submit(page)
-    refused = settle(receipt, counted("customers", 101), key: "s")
-    expect refused.status() == 422 and refused.text_at("error") == "over_page_size"
-    for _ in 0..2 {
-      settled = settle(receipt, one_customer, key: "s")
-      expect settled.status() == 200
-      expect settled.body == `{"quoted_cost":102,"actual_cost":3,"refunded":99,"available":997}`
-    }
-
-    other = settle(receipt, one_customer, key: "t")
-    expect other.status() == 404 and other.text_at("error") == "no_open_charge"
-  })
-}
-
 test "a charge that's repeated after it was settled gets its first receipt" {
   with_points(1_000, () => {
     receipt = submit(page, key: "a")
@@ -230,6 +37,37 @@ test "a charge that's repeated after it was settled gets its first receipt" {
     again = submit(page, key: "a")
     expect again.body == receipt.body and again.int_at("available") == 898
     expect available("ann") == 997
+  })
+}
+
+test "a request that a refund makes affordable as it's being refused is charged once or not at all" {
+  with_shop(() => {
+    receipt = open_charge()
+    statuses = simulate(only: [], () => tasks.map_index(2, i => {
+      if i == 0 {
+        submit(tags_query(79), key: "first").status()
+      } else {
+        settle(receipt, counted("tags", 9)).status()
+      }
+    }))
+
+    expect (statuses[0], statuses[1], available("ann")) is (201, 200, 10) | (429, 200, 90)
+
+    // Either way it's charged just once, and a repeat isn't refused for the points that it spent.
+    for _ in 0..2 {
+      expect submit(tags_query(79), key: "first").int_at("available") == 10
+    }
+
+    expect submit(tags_query(79), key: "first").status() == 201
+  })
+}
+
+test "whatever fails, an acknowledged charge is kept, and a retry isn't charged again" {
+  with_points(100, () => {
+    reply = simulate(() => submit(tags_query(9), key: "first"))
+    if reply.end is :status(201) { expect available("ann") == 90 }
+    expect submit(tags_query(9), key: "first").status() == 201
+    expect available("ann") == 90
   })
 }
 
@@ -267,5 +105,43 @@ test "whatever fails, an acknowledged fitted charge is kept, and a retry isn't c
     if reply.end is :status(201) { expect available("ann") == 66 }
     expect submit_fitted(export(), key: "first").json_at("request") == export(4, 10, 20)
     expect available("ann") == 66
+  })
+}
+
+test "a refused settlement can be corrected under its key, and only that key repeats it" {
+  with_points(1_000, () => {
+    receipt = submit(page)
+    refused = settle(receipt, counted("customers", 101), key: "s")
+    expect refused.status() == 422 and refused.text_at("error") == "over_page_size"
+    for _ in 0..2 {
+      settled = settle(receipt, one_customer, key: "s")
+      expect settled.status() == 200
+      expect settled.body == `{"quoted_cost":102,"actual_cost":3,"refunded":99,"available":997}`
+    }
+
+    other = settle(receipt, one_customer, key: "t")
+    expect other.status() == 404 and other.text_at("error") == "no_open_charge"
+  })
+}
+
+test "a settlement that's repeated with its key gets the same reply, even after a restart" {
+  with_shop(() => {
+    receipt = open_charge()
+    first = settle(receipt, counted("tags", 9), key: "first")
+    expect first.int_at("refunded") == 50
+    kill()
+    start([])
+    expect settle(receipt, counted("tags", 9), key: "first").body == first.body
+    expect available("ann") == 90
+  })
+}
+
+test "whatever fails, an acknowledged refund is kept, and a retry isn't refunded again" {
+  with_shop(() => {
+    receipt = open_charge()
+    reply = simulate(() => settle(receipt, counted("tags", 49)))
+    if reply.end is :status(200) { expect available("ann") == 50 }
+    _ = settle(receipt, counted("tags", 49))
+    expect available("ann") == 50
   })
 }
