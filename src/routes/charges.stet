@@ -20,22 +20,11 @@ pub fn add_routes(edit router: http.Router<Text>) {
 fn charge(gateway: Gateway, request: Request, caller: CallerId, query: Query) -> Response {
   follow_clock_back(gateway, caller)
   loop {
-    response = turns.together(caller, () => room.write(request, gateway, (state, tx) => {
-      receipt = ledger.charge(edit state, caller, tx.new_id(), query, tx.now) else {
-        tx.rollback()  // so that this request may write again
-        return http.empty(429)
-      }
-
-      accept(receipt)
+    accepted = turns.together(caller, () => room.write_charge(request, gateway, (state, tx) => {
+      accept(try ledger.charge(edit state, caller, tx.new_id(), query, tx.now))
     }))
 
-    if response.status != 429 { return response }
-    now = Clock.now()
-    explained = database.read(request, state => {
-      ledger.refusal(state, caller, query, now).map(refusal => refuse(refusal))
-    })
-
-    return explained else continue
+    return accepted else current_refusal(request, caller, query) else continue
   }
 }
 
@@ -43,4 +32,12 @@ fn accept(receipt: Receipt) -> Response {
   claim result.status == 201 and result.bytes() is some(text) and json.spells(text, receipt)
 
   http.json_of(201, receipt)
+}
+
+// Returns none if the caller can afford the query by now.
+fn current_refusal(request: Request, caller: Str, query: Query) -> Response? {
+  now = Clock.now()
+  database.read(request, state => {
+    ledger.refusal(state, caller, query, now).map(refusal => refuse(refusal))
+  })
 }

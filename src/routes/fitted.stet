@@ -23,16 +23,24 @@ pub fn add_routes(edit router: http.Router<Text>) {
 fn charge_fitted(gateway: Gateway, request: Request, caller: CallerId, query: Query) -> Response {
   follow_clock_back(gateway, caller)
   var response = turns.together(caller, () => {
-    try_fit(gateway, request, caller, query, :whole)
-      else try_fit(gateway, request, caller, query, current_fit(request, caller, query))
+    write_fit(gateway, request, caller, query, :whole) else try_fit(gateway, request, caller, query)
   })
 
   loop {
     if response is some(reply) { return reply }
-    response = turns.alone(caller, () => {
-      try_fit(gateway, request, caller, query, current_fit(request, caller, query))
-    })
+    response = turns.alone(caller, () => try_fit(gateway, request, caller, query))
   }
+}
+
+// Fits the query to the balance, and returns its receipt or its refusal, or none if the fit no
+// longer holds.
+fn try_fit(gateway: Gateway, request: Request, caller: Str, query: Query) -> Response? {
+  fit = current_fit(request, caller, query)
+
+  // Even a refusal goes through a write, since a twin with the same idempotency key may be what
+  // spent the points, and its receipt is then the answer.
+  accepted = write_fit(gateway, request, caller, query, fit)
+  if accepted is none and fit is :refused(refusal) { refuse(refusal) } else { accepted }
 }
 
 fn current_fit(request: Request, caller: Str, query: Query) -> Fit {
@@ -42,27 +50,15 @@ fn current_fit(request: Request, caller: Str, query: Query) -> Fit {
   database.read(request, state => ledger.fit(state, caller, query, now) catch _ { :whole })
 }
 
-// Returns none if the fit no longer holds. Even a refusal goes through a write, since a twin with
-// the same idempotency key may be what spent the points, and its receipt is then the answer.
-fn try_fit(gateway: Gateway, request: Request, caller: Str, query: Query, fit: Fit) -> Response? {
-  repeat_key = request.header("idempotency-key").map(key => "{gateway.id}:{key}")
-  response = room.write(request, gateway, (state, tx) => {
-    take_fit(edit state, caller, tx.new_id(), query, fit, tx.now, repeat_key) else {
-      tx.rollback()  // so that this request may write again
-      http.empty(429)
-    }
+// Returns the receipt for `fit`, or the first receipt if this is a repeat, or else none.
+fn write_fit(gateway: Gateway, request: Request, caller: Str, query: Query, fit: Fit) -> Response? {
+  key = repeat_key_of(gateway, request)
+  room.write_charge(request, gateway, (state, tx) => {
+    take_fit(edit state, caller, tx.new_id(), query, fit, tx.now, key)
   }) catch error.Error(e) {
-    // The store doesn't keep a long response if memory is half full. But a gateway can't run what
-    // it has paid for without the receipt, so that's written again from the open charge.
     if e.code != "already_done" { fail e }
-    (key, now) = (repeat_key else fail e, Clock.now())
-    found = database.read(request, state => ledger.repeat(state, key, query, now))
-    (receipt, version) = found else fail e
-    accept_fitted(receipt, version).as_repeat()
+    forgotten_receipt(request, query, key else fail e) else fail e
   }
-
-  if response.status != 429 { return response }
-  if fit is :refused(refusal) { refuse(refusal) } else { none }
 }
 
 // Returns none if the balance or the prices have changed, so that `fit` no longer holds. The change
@@ -141,4 +137,18 @@ spec fn is_fitted_receipt(response: Response, receipt: Receipt, request: Query?)
       and told.expires_at == receipt.expires_at
       and identical(told.request, request)
   }
+}
+
+// Each gateway's idempotency keys are its own. Open charges are saved with this spelling.
+fn repeat_key_of(gateway: Gateway, request: Request) -> Text? {
+  request.header("idempotency-key").map(key => "{gateway.id}:{key}")
+}
+
+// The store doesn't keep a long response if memory is half full. But a gateway can't run what it
+// has paid for without the receipt, so that's written again if its charge is still open.
+fn forgotten_receipt(request: Request, query: Query, repeat_key: Text) -> Response? {
+  now = Clock.now()
+  found = database.read(request, state => ledger.repeat(state, repeat_key, query, now))
+  (receipt, version) = try found
+  accept_fitted(receipt, version).as_repeat()
 }

@@ -1,18 +1,53 @@
-// Makes sure that a settlement has memory to work in. Once three quarters of the limit is in use,
-// the runtime stops any request that needs more than a little.
+// Keeps memory free for settlements to work in. Every change that a gateway makes goes through this
+// module, which decides what it may do when memory is full.
+//
+// Two thresholds matter, and both are Stet's own. Only the limit is ours to set, by STET_MEMORY.
+// - At 70% of the limit, `config.has_memory_for_growth` turns false, and we call the memory full.
+// - At 75%, the store stops adding data, and the runtime stops any request that needs more than a
+//   little.
+// The 5% between them is the room that's kept.
 import error
 import runtime
 import server/config
 import server/http { Request, Response }
-import server/saved_state
+import server/saved_state { Edit }
 import server/slots
 import ../access { Gateway }
 import ../state { State, database }
 
-// Like `database.write`, but fails with 507 once data takes 70% of the memory. The store itself
-// would go on to 75%, and leave a large settlement nothing. Repeats and refusals are still
-// answered.
-pub fn write(request: Request, gateway: Gateway, f: saved_state.Edit<State, Response>) -> Response {
+// Saves the charge that `f` makes, and returns its receipt, or fails with 507 if memory is full. If
+// `f` returns none, so does this. Nothing is then saved, and the request may try again.
+pub fn write_charge(request: Request, gateway: Gateway, f: Edit<State, Response?>) -> Response? {
+  write(request, gateway, (state, tx) => {
+    f(edit state, edit tx) else {
+      // The store only allows a second write if the first was rolled back and then rejected.
+      tx.rollback()
+      fail error.new(409, code: "not_charged")
+    }
+  }) catch error.Error { code: "not_charged", .. } {
+    return none
+  }
+}
+
+// Saves the settlement that `f` makes, even if memory is full.
+pub fn write_settlement(request: Request, gateway: Gateway, f: Edit<State, Response>) -> Response {
+  write(request, gateway, f) catch error.Error { status: 507, .. } {
+    // An idempotency key can take more memory than closing its charge frees, and a plain change
+    // saves none. The refund still happens only once, since a repeat finds no open charge.
+    database.change(gateway, (state, tx) => {
+      tx.allow_when_full()
+      f(edit state, edit tx)
+    })
+  }
+}
+
+// Saves an edit to rows that already exist. It adds no data and no idempotency key, so it needs no
+// room.
+pub fn change_in_place(gateway: Gateway, f: Edit<State>) { database.change(gateway, f) }
+
+// Like `database.write`, but fails with 507 if it would save anything in a full memory. Repeats and
+// refusals are still answered.
+fn write(request: Request, gateway: Gateway, f: Edit<State, Response>) -> Response {
   has_room = config.has_memory_for_growth()
   database.write(request, gateway, (state, tx) => {
     response = f(edit state, edit tx)
@@ -26,8 +61,8 @@ fn no_room() -> error.Error {
   error.with_client_message(full, "there's no room to save it")
 }
 
-// How much memory long bodies and replies may hold between them. More bodies wait unread. It leaves
-// part of the 5% that `write` keeps free, and always has room for the longest.
+// How much memory long bodies and replies may hold between them. More bodies wait unread. A 32nd of
+// the limit leaves part of the room that's kept, and 2 MiB is enough for the longest body.
 pub fn for_bodies() -> Size? { max((try runtime.read(:memory_limit)) / 32, 2 << 20) }
 
 // Counts take many times their length once they're read, so only this many bytes of them are
