@@ -18,8 +18,8 @@ pub data Receipt is Json { id: Text, cost: Points, available: Points, expires_at
 
 pub data Suggestion is Json { cost: Points, request: Query }
 
-// `least_price` is for the cheapest permitted version. `wait_seconds` is how long until the same
-// request is affordable, or none if it never will be.
+// `least_price` is the quote of the cheapest permitted version, so it includes the minimum charge.
+// `wait_seconds` is how long until the same request is affordable, or none if it never will be.
 pub data Refusal {
   price: Price,
   least_price: Price,
@@ -88,13 +88,13 @@ spec fn Refusal.explains(self, state: State, query: Query, budget: Int) -> Bool 
       state.is_plan_of(query, plan)
         and costliest.is_branch(@costliest_branch, plan, "", 1)
         and any least: Price {
-          prune.is_least_price(least, plan)
+          prune.is_least_fields_price(least, plan)
             and @least_price == max(least, state.minimum_charge(query))
         }
     }
 }
 
-// Whether the query fits a saved schema, and the caller has an allowance that can open a charge.
+// Whether the query matches a saved schema, and the caller has an allowance that can open a charge.
 spec fn can_submit(state: State, caller: Str, query: Query) -> Bool {
   state.quote(query) is not none
     and state.allowances.row(caller) is some(allowance)
@@ -196,7 +196,7 @@ pub fn refusal(state: State, caller: Str, query: Query, now: Moment) -> Refusal?
   price = cost.quote(plan, minimum)
   if price <= allowance.available() { return none }
 
-  least_price = max(prune.least_price(plan), minimum)
+  least_price = max(prune.least_fields_price(plan), minimum)
   proof too_little_for_any_version(least_price - 1, state, query, plan)
   Refusal {
     price,

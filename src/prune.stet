@@ -35,9 +35,10 @@ pub spec fn is_enough(budget: Int, plan: [Branch]) -> Bool {
   required_total(plan) <= budget and any branch in plan { bare_cost(branch) <= budget }
 }
 
-// The cost of the cheapest version. If any field is required, none costs less than those together.
-pub fn least_price(plan: [Branch]) -> Price {
-  claim is_least_price(result, plan)
+// What the cheapest version's fields cost, without the minimum charge. If any field is required, no
+// version costs less than those together.
+pub fn least_fields_price(plan: [Branch]) -> Price {
+  claim is_least_fields_price(result, plan)
 
   var cheapest: Price = priceless
   for branch in plan { cheapest = min(cheapest, bare_price(branch)) }
@@ -45,7 +46,7 @@ pub fn least_price(plan: [Branch]) -> Price {
   max(required_price(plan), cheapest)
 }
 
-pub spec fn is_least_price(price: Price, plan: [Branch]) -> Bool {
+pub spec fn is_least_fields_price(price: Price, plan: [Branch]) -> Bool {
   not is_enough(price - 1, plan) and (price == priceless or is_enough(price, plan))
 }
 

@@ -36,22 +36,26 @@ pub fn Selection.is_optional(self) -> Bool {
 
 const depth_limit = 32
 
+// The depth that NOTES.md allows, for specs and proofs only. They don't use `depth_limit`, so that
+// a slip in that number fails a proof, and doesn't change what's claimed along with the code.
+const promised_depth = 32
+
 // Whether the schema has every field that's asked for, and allows its page size.
-pub spec fn Query.fits(self, schema: Schema) -> Bool {
-  @fields.size > 0 and all_fit(@fields, schema, schema.fields, 32)
+pub spec fn Query.matches(self, schema: Schema) -> Bool {
+  @fields.size > 0 and all_match(@fields, schema, schema.fields, promised_depth)
 }
 
-spec fn all_fit(
+spec fn all_match(
   selections: Map<Name, Selection>,
   schema: Schema,
   offered: Map<Name, Field>,
   levels: Int,
 ) -> Bool {
-  every entry in selections.entry_list() { entry.value.fits(entry.key, schema, offered, levels) }
+  every entry in selections.entry_list() { entry.value.matches(entry.key, schema, offered, levels) }
 }
 
 // `levels` is how deep it may go, counting itself.
-spec fn Selection.fits(
+spec fn Selection.matches(
   self,
   key: Name,
   schema: Schema,
@@ -68,7 +72,7 @@ spec fn Selection.fits(
   type_name = field.record_type else return @fields is none
   record_type = schema.types.get(type_name) else return false
   selections = @fields else return true
-  all_fit(selections, schema, record_type.fields, levels - 1)
+  all_match(selections, schema, record_type.fields, levels - 1)
 }
 
 // Whether `plan` has each of the query's fields and no others, with its page size, marks and costs.
@@ -112,9 +116,10 @@ spec fn is_branch_of(
   }
 }
 
-// What a query that fits costs if every page comes back full. This is README.md's formula.
+// What a query that matches its schema costs if every page comes back full. This is README.md's
+// formula.
 pub spec fn Query.full_cost(self, schema: Schema) -> Int {
-  full_total(@fields, schema, schema.fields, 32)
+  full_total(@fields, schema, schema.fields, promised_depth)
 }
 
 // `levels` is only there to show that the recursion ends.
@@ -148,9 +153,9 @@ spec fn Selection.full_cost(
   field.cost + records * (record_type.cost + below)
 }
 
-// Returns a branch for each of the query's fields, in order. Fails if it doesn't fit the schema.
+// Returns a branch for each of the query's fields, in order. Fails if it doesn't match the schema.
 pub fn Query.plan(self, schema: Schema) -> List<Branch> {
-  claim succeeds == @fits(schema)
+  claim succeeds == @matches(schema)
   claim if succeeds { @has_plan(schema, result) }
 
   if @fields.is_empty() { fail problem.at("fields", "no_fields", "can't be empty") }
@@ -166,7 +171,7 @@ fn Selection.plan(
   parent: Str,
   depth: Int,
 ) -> Branch {
-  claim succeeds == @fits(key, schema, offered, depth_limit + 1 - depth)
+  claim succeeds == @matches(key, schema, offered, depth_limit + 1 - depth)
   claim if succeeds {
     result.key == key and is_branch_of(result, self, schema, offered)
   }

@@ -31,7 +31,7 @@ fn problem_with(query: Str) -> Text {
   "none"
 }
 
-test "a query that doesn't fit the schema is refused, with the place" {
+test "a query that doesn't match the schema is refused, with the place" {
   for (fields, expected) in [
     (`{}`, "no_fields at fields"),
     (`{"orders":{"page_size":1}}`, "unknown_field at orders"),

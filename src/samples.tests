@@ -114,7 +114,7 @@ pub data Pick {
   optional: Bool?,
 }
 
-// Any schema of three types, which may refer to each other, and a request that fits it.
+// Any schema of three types, which may refer to each other, and a request that matches it.
 pub data Api { fields: [FieldDraft; 3], types: [TypeDraft; 3], first: Pick, more: List<Pick> }
 
 pub fn Api.schema(self) -> Schema {

@@ -62,16 +62,18 @@ pub State is store.Tables
 pub const database = saved_state.Database<State>.new()
 
 // What the query costs with every page full, or its schema's minimum charge if that's more. It's
-// none unless the query fits a saved schema.
+// none unless the query matches a saved schema.
 pub spec fn State.quote(self, query: Query) -> Int? {
   schema = try @schemas.row(query.schema)
-  if query.fits(schema) { max(query.full_cost(schema), schema.minimum_charge) } else { none }
+  if query.matches(schema) { max(query.full_cost(schema), schema.minimum_charge) } else { none }
 }
 
 // Whether `plan` has just the query's fields, page sizes and marks, with the costs of its saved
 // schema.
 pub spec fn State.is_plan_of(self, query: Query, plan: [Branch]) -> Bool {
-  @schemas.row(query.schema) is some(schema) and query.fits(schema) and query.has_plan(schema, plan)
+  @schemas.row(query.schema) is some(schema)
+    and query.matches(schema)
+    and query.has_plan(schema, plan)
 }
 
 pub proof fn State.plan_has_quote(self, query: Query, plan: [Branch]) {
@@ -149,13 +151,14 @@ pub State is saved_state.Stored {
     kept_paid = tx.keeps_rule("a new charge is taken from its caller's allowance", is_paid_for)
     proved require kept_paid
 
-    has_room = charges.all_changes(before.charges, (_, was, now) => {
+    under_unpaid_limit = charges.all_changes(before.charges, (_, was, now) => {
       (none, some(charge)) = (was, now) else return true
       before.unpaid_fields(charge.allowance_id) < unpaid_field_limit
     })
 
-    kept_room = tx.keeps_rule("a caller can't fill the memory without paying", has_room)
-    proved require kept_room
+    kept_unpaid_limit =
+      tx.keeps_rule("no charge is opened at the limit on unpaid fields", under_unpaid_limit)
+    proved require kept_unpaid_limit
 
     no_free_points = allowances.all_changes(before.allowances, (caller, was, now) => {
       (some(had), some(has)) = (was, now) else return true

@@ -187,7 +187,7 @@ fn broken_by_adding_to(free_fields: Size) -> Text {
 
 test "no charge is opened on top of 100,000 unpaid fields" {
   expect broken_by_adding_to(99_999) == ""
-  expect broken_by_adding_to(100_000) == "a caller can't fill the memory without paying"
+  expect broken_by_adding_to(100_000) == "no charge is opened at the limit on unpaid fields"
 }
 
 test "every field of an open charge is either paid for or counted, at any depth" (

@@ -6,11 +6,11 @@ part of query
 pub spec fn Query.is_version_of(self, original: Query) -> Bool {
   @schema == original.schema
     and @fields.size > 0
-    and are_versions(@fields.entry_list(), original.fields.entry_list(), 32)
+    and are_versions(@fields.entry_list(), original.fields.entry_list(), promised_depth)
 }
 
 // The last field of `original` is either optional and left out, or is the last of `version`.
-// `levels` is how deep they may go, as in `fits`.
+// `levels` is how deep they may go, as in `matches`.
 spec fn are_versions(
   version: [MapEntry<Name, Selection>],
   original: [MapEntry<Name, Selection>],

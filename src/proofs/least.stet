@@ -12,7 +12,7 @@ pub proof fn version_cost_is_enough(
   claim is_enough(version.full_cost(schema), plan)
 
   (now, was) = (version.fields.entry_list(), original.fields.entry_list())
-  versions_cost_enough(now, was, schema, schema.fields, plan, 32)
+  versions_cost_enough(now, was, schema, schema.fields, plan, promised_depth)
 }
 
 proof fn versions_cost_enough(

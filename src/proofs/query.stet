@@ -2,11 +2,11 @@
 part of query
 
 pub proof fn plan_has_full_cost(query: Query, schema: Schema, plan: [Branch]) {
-  require query.fits(schema), query.has_plan(schema, plan)
+  require query.matches(schema), query.has_plan(schema, plan)
 
   claim worst_total(plan) == query.full_cost(schema)
 
-  branches_have_full_cost(plan, query.fields, schema, schema.fields, 32)
+  branches_have_full_cost(plan, query.fields, schema, schema.fields, promised_depth)
 }
 
 proof fn branches_have_full_cost(
@@ -16,7 +16,7 @@ proof fn branches_have_full_cost(
   offered: Map<Name, Field>,
   levels: Int,
 ) {
-  require all_fit(selections, schema, offered, levels)
+  require all_match(selections, schema, offered, levels)
   require are_branches_of(branches, selections, schema, offered)
 
   claim worst_total(branches) == full_total(selections, schema, offered, levels)
@@ -36,7 +36,7 @@ proof fn branch_has_full_cost(
   offered: Map<Name, Field>,
   levels: Int,
 ) {
-  require selection.fits(branch.key, schema, offered, levels)
+  require selection.matches(branch.key, schema, offered, levels)
   require is_branch_of(branch, selection, schema, offered)
 
   claim worst_cost(branch) == selection.full_cost(branch.key, schema, offered, levels)

@@ -8,12 +8,14 @@ pub proof fn cut_query_has_plan(
   version: [Branch],
   plan: [Branch],
 ) {
-  require original.fits(schema), original.has_plan(schema, plan)
+  require original.matches(schema), original.has_plan(schema, plan)
   require is_version(version, plan), version.size > 0, cut.is_cut(original, version)
 
-  claim cut.fits(schema) and cut.has_plan(schema, version) and cut.is_version_of(original)
+  claim cut.matches(schema) and cut.has_plan(schema, version) and cut.is_version_of(original)
 
-  cut_selections_have_plan(cut.fields, original.fields, schema, schema.fields, version, plan, 32)
+  cut_selections_have_plan(
+    cut.fields, original.fields, schema, schema.fields, version, plan, promised_depth,
+  )
 }
 
 proof fn cut_selections_have_plan(
@@ -25,12 +27,12 @@ proof fn cut_selections_have_plan(
   plan: [Branch],
   levels: Int,
 ) {
-  require all_fit(original, schema, offered, levels),
+  require all_match(original, schema, offered, levels),
     are_branches_of(plan, original, schema, offered)
   require is_version(version, plan), are_cut(cut, original, version)
   decreases (max(levels, 0), plan.size + 2)
 
-  claim all_fit(cut, schema, offered, levels)
+  claim all_match(cut, schema, offered, levels)
   claim are_branches_of(version, cut, schema, offered)
   claim are_versions(cut.entry_list(), original.entry_list(), levels)
 
@@ -78,7 +80,7 @@ proof fn cut_entries_have_plan(
   require is_version(version, plan)
   require was.size == plan.size and every i in 0..was.size {
     plan[i].key == was[i].key
-      and was[i].value.fits(was[i].key, schema, offered, levels)
+      and was[i].value.matches(was[i].key, schema, offered, levels)
       and is_branch_of(plan[i], was[i].value, schema, offered)
       and original.get(was[i].key) is some(found)
       and identical(found, was[i].value)
@@ -94,7 +96,7 @@ proof fn cut_entries_have_plan(
 
   claim are_versions(now, was, levels)
   claim every i in 0..now.size {
-    now[i].value.fits(now[i].key, schema, offered, levels)
+    now[i].value.matches(now[i].key, schema, offered, levels)
       and is_branch_of(version[i], now[i].value, schema, offered)
   }
 
@@ -136,12 +138,12 @@ proof fn cut_selection_has_branch(
   branch: Branch,
   levels: Int,
 ) {
-  require original.fits(branch.key, schema, offered, levels),
+  require original.matches(branch.key, schema, offered, levels),
     is_branch_of(branch, original, schema, offered)
   require prune.is_version_branch(version, branch), cut.is_cut(original, version)
   decreases (max(levels, 0), 0)
 
-  claim cut.fits(version.key, schema, offered, levels)
+  claim cut.matches(version.key, schema, offered, levels)
   claim is_branch_of(version, cut, schema, offered)
   claim cut.is_version_of(original, levels)
 
