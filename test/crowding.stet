@@ -2,7 +2,8 @@
 // writes.
 import exec
 import tasks
-import ./support/built { call, members }
+import ./support/api
+import ./support/built { expect_status, members, send }
 
 fn schema() -> Text {
   list = `"list":{"cost":1,"record_type":"Node","max_page_size":1000000}`
@@ -23,7 +24,7 @@ fn refusals(path: Url, body: Str, deadline: MonotonicTime) -> Int {
   gateway = built.gateway()
   var count = 0
   while Clock.monotonic() < deadline {
-    _ = call(gateway, "POST", path, body, 429)
+    expect_status(429, send(gateway, "POST", path, body))
     count += 1
   }
 
@@ -53,17 +54,14 @@ fn main() {
   // Connections on one thread wait for each other anyway. So the server gets more threads than Eve
   // has connections, on any machine, and only the fastest of Ann's counts.
   server = built.start([exec.Variable { name: "STET_CORES", value: "8" }])
-  operator = built.operator()
-  _ = call(operator, "PUT", "/schemas/graph", schema(), 201)
-  for caller in ["ann", "eve"] {
-    _ = call(operator, "PUT", "/allowances/{caller}", `{"ceiling":100,"refill_per_hour":0}`, 201)
-  }
+  api.save_schema("graph", schema())
+  for caller in ["ann", "eve"] { api.set_ceiling(caller, 100) }
 
   check_beside("/allowances/eve/charges")
 
   // Nothing fits an empty allowance, so these don't make Ann wait for the disk either.
-  _ = call(operator, "PUT", "/allowances/eve", `{"ceiling":0,"refill_per_hour":0}`, 200)
+  api.set_ceiling("eve", 0, status: 200)
   check_beside("/allowances/eve/fitted-charges")
 
-  if exec.stop(server, :term, 10s) is not :exited(0) { panic("the server didn't stop cleanly") }
+  built.stop(server)
 }

@@ -1,8 +1,8 @@
 // Runs the built server with little memory, and tries to fill it with open charges.
-import exec
 import json
 import web
-import ./support/built { call, members, send }
+import ./support/api
+import ./support/built { expect_status, members }
 
 const schema = `{"fields":{"free":{"cost":0},"paid":{"cost":10}}}`
 const minimum_schema = `{"fields":{"free":{"cost":0},"paid":{"cost":1000000}},"minimum_charge":1}`
@@ -19,9 +19,9 @@ fn wide_query(field: Str) -> Text {
 fn check_repeated_receipt(gateway: web.Client, key: Str) {
   free = members(200, `{"field":"free"}`)
   query: Text = `{"schema":"api","fields":{"paid":{"optional":true},` + free + "}}"
-  first = send(gateway, "POST", "/allowances/fay/fitted-charges", query, [("idempotency-key", key)])
+  first = api.submit_fitted(gateway, "fay", query, key)
   if first.status == 507 { return }
-  again = send(gateway, "POST", "/allowances/fay/fitted-charges", query, [("idempotency-key", key)])
+  again = api.submit_fitted(gateway, "fay", query, key)
   if (first.status, again.status) != (201, 201) or again.body != first.body {
     panic("a repeat got {again.status}, and not the first receipt")
   }
@@ -32,15 +32,14 @@ fn check_repeated_receipt(gateway: web.Client, key: Str) {
 fn check_settled_receipt(gateway: web.Client, key: Str) -> Bool {
   free = members(200, `{"field":"free"}`)
   query: Text = `{"schema":"minimum","fields":{"paid":{"optional":true},` + free + "}}"
-  first = send(gateway, "POST", "/allowances/gus/fitted-charges", query, [("idempotency-key", key)])
+  first = api.submit_fitted(gateway, "gus", query, key)
   if first.status == 507 { return false }
   receipt = json.parse(first.body)
   id = receipt.at("id").text()
-  _ = call(gateway, "POST", "/allowances/gus/charges/{id}/settlement", `{"counts":{}}`, 200)
+  expect_status(200, api.settle(gateway, "gus", id, `{"counts":{}}`))
 
-  again = send(gateway, "POST", "/allowances/gus/fitted-charges", query, [("idempotency-key", key)])
-  left = json.parse(call(gateway, "GET", "/allowances/gus", "", 200)).at("available").int()
-  if left != receipt.at("available").int() { panic("a refund or a repeat changed the balance") }
+  again = api.submit_fitted(gateway, "gus", query, key)
+  api.expect_available("gus", receipt.at("available").int())
   if again.status == 201 and again.body == first.body { return false }
   if again.status != 409 or json.parse(again.body).at("error").text() != "already_done" {
     panic("a repeat got {again.status}, and neither the first receipt nor already_done")
@@ -50,32 +49,32 @@ fn check_settled_receipt(gateway: web.Client, key: Str) -> Bool {
 }
 
 fn main() {
-  server = built.start([exec.Variable { name: "STET_MEMORY", value: "256M" }])
-  (operator, gateway) = (built.operator(), built.gateway())
-  _ = call(operator, "PUT", "/schemas/api", schema, 201)
-  _ = call(operator, "PUT", "/allowances/ann", `{"ceiling":100,"refill_per_hour":0}`, 201)
-  _ = call(operator, "PUT", "/allowances/eve", `{"ceiling":0,"refill_per_hour":0}`, 201)
+  server = built.start_with_memory("256M")
+  gateway = built.gateway()
+  api.save_schema("api", schema)
+  api.set_ceiling("ann", 100)
+  api.set_ceiling("eve", 0)
 
   // A caller with no points at all doesn't crowd out one who pays.
   free_query = wide_query("free")
   for sent in 0..1_500 {
     status = if sent * wide_fields < 100_000 { 201 } else { 429 }
-    _ = call(gateway, "POST", "/allowances/eve/charges", free_query, status)
+    expect_status(status, api.submit(gateway, "eve", free_query))
   }
 
-  receipt = json.parse(call(gateway, "POST", "/allowances/ann/charges", small_query, 201))
+  id = api.id_of(api.submit(gateway, "ann", small_query))
 
   // One who pays for every field can fill it. A charge is then refused, and takes nothing.
-  _ = call(operator, "PUT", "/allowances/max", `{"ceiling":100000000,"refill_per_hour":0}`, 201)
-  _ = call(operator, "PUT", "/allowances/fay", `{"ceiling":9,"refill_per_hour":0}`, 201)
-  _ = call(operator, "PUT", "/schemas/minimum", minimum_schema, 201)
-  _ = call(operator, "PUT", "/allowances/gus", `{"ceiling":10000,"refill_per_hour":0}`, 201)
+  api.set_ceiling("max", 100_000_000)
+  api.set_ceiling("fay", 9)
+  api.save_schema("minimum", minimum_schema)
+  api.set_ceiling("gus", 10_000)
   if check_settled_receipt(gateway, "settled") { panic("a receipt was forgotten with memory free") }
 
   paid_query = wide_query("paid")
   var accepted = 0, forgotten = 0
   loop {
-    status = send(gateway, "POST", "/allowances/max/charges", paid_query).status
+    status = api.submit(gateway, "max", paid_query).status
     if status == 507 { break }
     if status != 201 { panic("expected 201 or 507, and got {status}") }
     accepted += 1
@@ -89,12 +88,10 @@ fn main() {
     panic("no settled receipt was repeated with memory half full")
   }
 
-  left = json.parse(call(gateway, "GET", "/allowances/max", "", 200)).at("available").int()
-  if left != 100_000_000 - accepted * wide_fields * 10 { panic("a refused charge took points") }
+  api.expect_available("max", 100_000_000 - accepted * wide_fields * 10)
 
   // Settling frees memory, so it has to work even now.
-  id = receipt.at("id").text()
-  _ = call(gateway, "POST", "/allowances/ann/charges/{id}/settlement", `{"counts":{}}`, 200)
+  expect_status(200, api.settle(gateway, "ann", id, `{"counts":{}}`))
 
-  if exec.stop(server, :term, 10s) is not :exited(0) { panic("the server didn't stop cleanly") }
+  built.stop(server)
 }

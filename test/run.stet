@@ -1,7 +1,7 @@
 // Runs the built server on real sockets and files, with the largest bodies that it takes.
-import exec
 import json { Json }
-import ./support/built { call, members, start }
+import ./support/api
+import ./support/built { expect_status, members }
 
 data Priced is Json { cost: Int }
 data Receipt is Json { id: Text, cost: Int, available: Int }
@@ -34,29 +34,31 @@ fn marked_query(page_size: Int, leaves: Size) -> Text {
 }
 
 fn main() {
-  api = built.operator()
-  var server = start()
-  _ = call(api, "PUT", "/schemas/graph", largest_schema(), 201)
-  _ = call(api, "PUT", "/allowances/ann", "\{\"ceiling\":{ceiling},\"refill_per_hour\":0}", 201)
+  operator = built.operator()
+  var server = built.start()
+  api.save_schema("graph", largest_schema())
+  api.set_ceiling("ann", ceiling)
 
   query: Text =
     `{"schema":"graph","fields":` + deep_and_wide(`"page_size":1`, `{"page_size":99999}`) + "}"
-  if api.post_json<Priced>("/quotes", query).cost != 31 * 2 + 2_300 * 100_000 {
+  if operator.post_json<Priced>("/quotes", query).cost != 31 * 2 + 2_300 * 100_000 {
     panic("the quote is wrong")
   }
 
-  suggestion =
-    json.decode<Refusal>(call(api, "POST", "/allowances/ann/charges", query, 429)).suggestion
-  receipt = api.post_json<Receipt>("/allowances/ann/charges", suggestion.request.text())
+  refused = api.submit(operator, "ann", query)
+  expect_status(429, refused)
+  suggestion = json.decode<Refusal>(refused.body).suggestion
+  receipt = operator.post_json<Receipt>("/allowances/ann/charges", suggestion.request.text())
   if receipt.cost != suggestion.cost or receipt.available != 0 {
     panic("the suggestion isn't the best")
   }
 
   // The charge is really on the disk.
-  _ = exec.stop(server, :kill, 0s)
-  server = start()
+  built.kill(server)
+  server = built.start()
   counts: Text = `{"counts":` + deep_and_wide(`"count":1`, `{"count":9}`) + "}"
-  settled = api.post_json<Settlement>("/allowances/ann/charges/{receipt.id}/settlement", counts)
+  settled =
+    operator.post_json<Settlement>("/allowances/ann/charges/{receipt.id}/settlement", counts)
   actual_cost = 31 * 2 + 2_300 * 10
   if settled != (Settlement { actual_cost, available: ceiling - actual_cost }) {
     panic("the refund is wrong")
@@ -64,18 +66,18 @@ fn main() {
 
   // There's room for 500 of the 1,000 optional leaves, at their least pages.
   points = 31 * 2 + 500 * 1_000
-  _ = call(api, "PUT", "/allowances/bo", "\{\"ceiling\":{points},\"refill_per_hour\":0}", 201)
+  api.set_ceiling("bo", points)
   fitted =
-    api.post_json<FittedReceipt>("/allowances/bo/fitted-charges", marked_query(99_999, 1_000))
+    operator.post_json<FittedReceipt>("/allowances/bo/fitted-charges", marked_query(99_999, 1_000))
   if fitted.cost != points or fitted.request.text() != marked_query(999, 500) {
     panic("the fitted version is wrong")
   }
 
   // With the largest minimum, that version costs all of Cy's points, and none comes back.
-  _ = call(api, "PUT", "/schemas/graph", largest_schema(minimum: 1_000_000), 200)
-  _ = call(api, "PUT", "/allowances/cy", `{"ceiling":1000000,"refill_per_hour":0}`, 201)
-  least = api.post_json<Receipt>("/allowances/cy/fitted-charges", marked_query(999, 500))
-  kept = api.post_json<Settlement>(
+  api.save_schema("graph", largest_schema(minimum: 1_000_000), status: 200)
+  api.set_ceiling("cy", 1_000_000)
+  least = operator.post_json<Receipt>("/allowances/cy/fitted-charges", marked_query(999, 500))
+  kept = operator.post_json<Settlement>(
     "/allowances/cy/charges/{least.id}/settlement",
     `{"counts":{"f0":{"count":0}}}`,
   )
@@ -83,5 +85,5 @@ fn main() {
     panic("the minimum wasn't kept")
   }
 
-  if exec.stop(server, :term, 10s) is not :exited(0) { panic("the server didn't stop cleanly") }
+  built.stop(server)
 }

@@ -1,8 +1,7 @@
 // Checks that a full memory refuses no kind of settlement: from the smallest to the largest, with
 // and without keys, and many at once.
-import exec
-import json
-import ./support/built { call, members, send }
+import ./support/api
+import ./support/built { members }
 import ./support/full { Job, connections, page, pages }
 
 const most_fields = 6_000  // That many take just under 64 KiB.
@@ -24,26 +23,24 @@ fn with_longest_counts(job: Job) -> Job { Job { ..job, counts: job.counts.pad_en
 
 fn open_charges(job: Job) -> List<Text> {
   gateway = built.gateway()
-  List.filled_by(connections, _ => {
-    json.parse(call(gateway, "POST", "/allowances/ann/charges", job.query, 201)).at("id").text()
-  })
+  List.filled_by(connections, _ => api.id_of(api.submit(gateway, "ann", job.query)))
 }
 
 // Takes whatever memory the last settlements freed.
 fn fill_memory() {
   (gateway, query) = (built.gateway(), pages(1_300).query)
   loop {
-    status = send(gateway, "POST", "/allowances/max/charges", query).status
+    status = api.submit(gateway, "max", query).status
     if status == 507 { return }
     if status != 201 { panic("a charge got {status}") }
   }
 }
 
 fn main() {
-  server = full.start("256M")
-  _ = call(built.operator(), "PUT", "/schemas/shop", full.shop, 201)
-  _ = call(built.operator(), "PUT", "/schemas/wide", wide_schema(), 201)
-  for caller in ["ann", "max"] { full.set_ceiling(caller, 1_000_000_000) }
+  server = built.start_with_memory("256M")
+  api.save_schema("shop", full.shop)
+  api.save_schema("wide", wide_schema())
+  for caller in ["ann", "max"] { api.set_ceiling(caller, 1_000_000_000) }
 
   var rounds = List<(Job, Bool, List<Text>)>()
   for job in [page, pages(50), pages(1_300), widest(), with_longest_counts(widest())] {
@@ -56,5 +53,5 @@ fn main() {
     full.settle_all("ann", ids, job, has_keys)
   }
 
-  if exec.stop(server, :term, 10s) is not :exited(0) { panic("the server didn't stop cleanly") }
+  built.stop(server)
 }

@@ -1,4 +1,4 @@
-// What the scripts share. They run the built server on real sockets and files.
+// Starts, calls and stops the built server, on real sockets and files.
 import exec
 import settings
 import web
@@ -20,6 +20,16 @@ pub fn start(more_env: [exec.Variable] = []) -> exec.Child {
   server
 }
 
+pub fn start_with_memory(limit: Str) -> exec.Child {
+  start([exec.Variable { name: "STET_MEMORY", value: limit }])
+}
+
+pub fn stop(take server: exec.Child) {
+  if exec.stop(server, :term, 10s) is not :exited(0) { panic("the server didn't stop cleanly") }
+}
+
+pub fn kill(take server: exec.Child) { _ = exec.stop(server, :kill, 0s) }
+
 pub fn operator() -> web.Client { client(token) }
 pub fn gateway() -> web.Client { client("another-{token}") }
 
@@ -28,23 +38,23 @@ fn client(secret: Str) -> web.Client {
   web.Client { site: web.site(url), auth: web.bearer_from_secret(secret, url) }
 }
 
+// `key` is an idempotency key to send.
 pub fn send(
-  api: web.Client,
+  sender: web.Client,
   method: Str,
   path: Url,
   body: Str,
-  headers: [(Str, Str)] = [],
+  key: Str? = none,
 ) -> web.Response {
-  sent = api.send(path, web.Request { method, headers, body: :bytes("application/json", body) })
+  var headers = List<(Str, Str)>()
+  if key is some(value) { headers.push(("idempotency-key", value)) }
+  sent = sender.send(path, web.Request { method, headers, body: :bytes("application/json", body) })
   :response(response) = sent else panic("there was no response")
   response
 }
 
-// Returns the body of the response, which has to have this status.
-pub fn call(api: web.Client, method: Str, path: Url, body: Str, status: Int) -> List<u8> {
-  response = send(api, method, path, body)
+pub fn expect_status(status: Int, response: web.Response) {
   if response.status != status { panic("expected {status}, and got {response.status}") }
-  response.body
 }
 
 // Returns the members "f0", "f1" and so on, each with this value.

@@ -1,10 +1,9 @@
 // Fills the built server's memory with open charges, and settles them.
-import exec
 import json
 import tasks
-import uuid
 import web
-import ./built { call, members, send }
+import ./api
+import ./built { expect_status, members }
 
 pub const shop = """
   \{"minimum_charge": 10,
@@ -33,47 +32,23 @@ pub fn pages(count: Size) -> Job {
 
 pub const connections = 32
 
-pub fn start(memory: Str) -> exec.Child {
-  built.start([exec.Variable { name: "STET_MEMORY", value: memory }])
-}
-
-pub fn set_ceiling(caller: Str, ceiling: Int) {
-  limits: Text = "\{\"ceiling\":{ceiling},\"refill_per_hour\":0}"
-  _ = call(built.operator(), "PUT", "/allowances/{caller}", limits, 201)
-}
-
-fn expect_available(caller: Str, points: Int) {
-  shown = json.parse(call(built.gateway(), "GET", "/allowances/{caller}", "", 200))
-  available = shown.at("available").int()
-  if available != points { panic("expected {points} points, and found {available}") }
-}
-
-pub fn new_key() -> Text { "{uuid.v4(Random.bytes(16))}" }
-
 // Returns the ids of the charges that were made before each connection got 507.
 fn charge_until_full(caller: Str, job: Job) -> List<Text> {
   made = tasks.map_index(connections, _ => {
     gateway = built.gateway()
     var ids = List<Text>()
     loop {
-      reply = send(gateway, "POST", "/allowances/{caller}/charges", job.query)
+      reply = api.submit(gateway, caller, job.query)
       if reply.status == 507 { return ids }
-      if reply.status != 201 { panic("a charge got {reply.status}") }
-      ids.push(json.parse(reply.body).at("id").text())
+      ids.push(api.id_of(reply))
     }
   })
 
   made.flat_map(ids => ids)
 }
 
-fn settle(gateway: web.Client, caller: Str, id: Str, job: Job, key: Str?) -> web.Response {
-  path: Url = "/allowances/{caller}/charges/{id}/settlement"
-  sent = key else return send(gateway, "POST", path, job.counts)
-  send(gateway, "POST", path, job.counts, [("idempotency-key", sent)])
-}
-
 fn expect_refund(reply: web.Response, job: Job) {
-  if reply.status != 200 { panic("a settlement got {reply.status}") }
+  expect_status(200, reply)
   if json.parse(reply.body).at("refunded").int() != job.refund { panic("a refund is wrong") }
 }
 
@@ -82,8 +57,8 @@ pub fn settle_all(caller: Str, ids: [Text], job: Job, has_keys: Bool) {
   _ = tasks.map_index(connections, first => {
     gateway = built.gateway()
     for at in first..ids.size by connections {
-      key = if has_keys { some(new_key()) } else { none }
-      expect_refund(settle(gateway, caller, ids[at], job, key), job)
+      key = if has_keys { some(api.new_key()) } else { none }
+      expect_refund(api.settle(gateway, caller, ids[at], job.counts, key), job)
     }
   })
 }
@@ -91,39 +66,32 @@ pub fn settle_all(caller: Str, ids: [Text], job: Job, has_keys: Bool) {
 // Bob has 20 open charges when Ann's fill the memory, and hers are settled first. To save time, Max
 // can take up some of it beforehand, with wide charges of about 140 KB each.
 pub fn check_refunds(memory: Str, wide_charges: Size) {
-  var server = start(memory)
+  var server = built.start_with_memory(memory)
   gateway = built.gateway()
-  _ = call(built.operator(), "PUT", "/schemas/shop", shop, 201)
-  set_ceiling("bob", 10_000)
-  for caller in ["ann", "max"] { set_ceiling(caller, 1_000_000_000) }
+  api.save_schema("shop", shop)
+  api.set_ceiling("bob", 10_000)
+  for caller in ["ann", "max"] { api.set_ceiling(caller, 1_000_000_000) }
 
-  bobs = List.filled_by(20, _ => {
-    key = new_key()
-    reply = send(gateway, "POST", "/allowances/bob/charges", page.query, [("idempotency-key", key)])
-    json.parse(reply.body).at("id").text()
-  })
-
-  expect_available("bob", 7_960)
+  bobs = List.filled_by(20, _ => api.id_of(api.submit(gateway, "bob", page.query, api.new_key())))
+  api.expect_available("bob", 7_960)
   wide = pages(1_300)
-  for _ in 0..wide_charges {
-    _ = call(gateway, "POST", "/allowances/max/charges", wide.query, 201)
-  }
+  for _ in 0..wide_charges { expect_status(201, api.submit(gateway, "max", wide.query)) }
 
   anns = charge_until_full("ann", page)
   Log.line("{anns.size} small charges filled the memory")
   settle_all("ann", anns, page, has_keys: true)
-  expect_available("ann", 1_000_000_000 - 10 * anns.size)
+  api.expect_available("ann", 1_000_000_000 - 10 * anns.size)
   for id in bobs {
-    key = new_key()
-    first = settle(gateway, "bob", id, page, key)
+    key = api.new_key()
+    first = api.settle(gateway, "bob", id, page.counts, key)
     expect_refund(first, page)
-    again = settle(gateway, "bob", id, page, key)
+    again = api.settle(gateway, "bob", id, page.counts, key)
     if again.status != 404 and again.body != first.body { panic("a repeat got {again.status}") }
   }
 
-  expect_available("bob", 9_800)
-  _ = exec.stop(server, :kill, 0s)
-  server = start(memory)
-  expect_available("bob", 9_800)
-  if exec.stop(server, :term, 10s) is not :exited(0) { panic("the server didn't stop cleanly") }
+  api.expect_available("bob", 9_800)
+  built.kill(server)
+  server = built.start_with_memory(memory)
+  api.expect_available("bob", 9_800)
+  built.stop(server)
 }
