@@ -29,11 +29,7 @@ fn open_charges(job: Job) -> List<Text> {
 // Takes whatever memory the last settlements freed.
 fn fill_memory() {
   (gateway, query) = (built.gateway(), pages(1_300).query)
-  loop {
-    status = api.submit(gateway, "max", query).status
-    if status == 507 { return }
-    if status != 201 { panic("a charge got {status}") }
-  }
+  while full.charge_unless_full(gateway, "max", query) is not none {}
 }
 
 fn main() {

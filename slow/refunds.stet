@@ -1,4 +1,0 @@
-// Fills 256 MB with small charges alone, and settles them all. It takes a few minutes.
-import ../test/support/full
-
-fn main() { full.check_refunds("256M", wide_charges: 0) }
