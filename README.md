@@ -1,10 +1,17 @@
 # Query Cost Allowance
 
-A rate limiter that prices nested data requests by their shape before they run. A gateway submits
-each request as a tree with page sizes. The service takes its worst-case cost from the caller's
-refilling allowance, and refunds the unused part when the actual counts arrive. A refusal names the
-costliest branch, and suggests a version that the caller can afford. A request can say what may be
-cut, and have that version charged at once.
+This is a rate limiter for APIs that serve nested data. One request for customers, their orders and
+each order's items can cost as much as a thousand simple ones, so counting requests isn't enough. This
+HTTP service prices each request by its shape before it runs.
+
+An *operator* saves a *schema*, which gives the cost in points of each field and record type. They also
+give each *caller* of their API an *allowance* of points, which refills steadily up to a *ceiling*.
+
+A *gateway* in front of the API submits each request here first. The service works out its *quote*,
+which is its cost if every page comes back full, and *charges* that to the allowance. The gateway runs
+the request, and then *settles* the charge by reporting how many records came back. That refunds the
+unused points. If the caller can't afford a request, the refusal names its costliest branch, and
+suggests a smaller version.
 
 ## Running it
 
@@ -13,33 +20,13 @@ cut, and have that version charged at once.
     export GATEWAY_TOKENS=edge:[REDACTED]
     tmp/main
 
-Each of those settings lists `name:token` pairs, with commas between them. It listens on `HOST` and
-`PORT` (127.0.0.1:8080), and keeps its data in the folder `DATA` (data). Set `HOSTS` to its names if
-it's called by any. Callers' names appear in its log, so don't name them by a secret.
-
-**Give a `minimum_charge` to any schema that allows a free request.** No allowance limits how often a
-free request is sent, and each one's idempotency key and receipt take memory for ten minutes, even
-once it's settled. So a caller with no points can fill the memory, and then everyone's charges get 507.
-
-**Set the memory limit with `STET_MEMORY`,** as in `STET_MEMORY=1G`. Otherwise it's the container's
-limit, or all of the machine's memory. New charges get 507 once data takes 70% of it. These figures
-are measured, and rough:
-
-| Load | What fills 256 MB | Limit that each needs |
-|-|-|-|
-| Small charges, settled at once, with a UUID key on both calls | 310,000 in ten minutes, or 500 a second | 0.5 MB for each one a second |
-| Open charges of one field, with no key | 460,000 | 0.6 KB |
-| The same, with a UUID key | 250,000 | 1.1 KB |
-| Open charges of 2,600 fields | 640 | 160 bytes a field |
-
-Add up your busiest ten minutes, and allow twice that, such as 1 GB for 1,000 small requests a second.
-Give it at least 256 MB, so that settlements have room to work in when it's full.
-
-**Correct the machine's clock gradually.** It decides refills and expiries, so a step either way can
-cost callers points or give some away. After a step forward, a charge that was just made may be too
-old to settle, and its retry is then charged again.
+Each of those settings lists `name:token` pairs, with commas between them. The server listens on `HOST`
+and `PORT` (127.0.0.1:8080), and keeps its data in the folder `DATA` (data). Read
+[Running it for real](#running-it-for-real) before you give it real traffic.
 
 ## An example
+
+In another terminal, save a schema, give Ann 1,000 points, and ask for 100 customers with 50 orders each:
 
 ```sh
 operator() { curl -s -H 'Authorization: Bearer [REDACTED]' "$@"; echo; }
@@ -89,6 +76,8 @@ gateway 127.0.0.1:8080/allowances/ann/fitted-charges --json '{"schema": "shop", 
 #   "customers":{"page_size":100,"min_page_size":20,"fields":{"name":{}}}}}}
 ```
 
+Ann gains a point a minute, so `available` will be a little higher if you pause between the steps.
+
 ## The API
 
 | Route | Who | What it does |
@@ -111,97 +100,107 @@ gateway 127.0.0.1:8080/allowances/ann/fitted-charges --json '{"schema": "shop", 
   isn't refunded below it. The costliest branch still shows the fields' own costs.
 - **Requests.** Every list needs a `page_size`. To ask for a field twice, give it another key, as in
   `"recent": {"field": "orders", "page_size": 5}`.
-- **Marks.** A list's `min_page_size` is the least page that's any use, and is 1 by default. A field
-  with `"optional": true` may be left out, with all that's below it. A *permitted version* of a
-  request is cut only as its marks allow, and keeps a top-level field. A refusal's `least_cost` is
-  the cost of the cheapest.
+- **Marks.** Two marks say what may be cut. A list's `min_page_size` is the least page that's any use,
+  and is 1 by default. A field with `"optional": true` may be left out, with all that's below it. A
+  *permitted version* of a request is cut only as its marks allow, and keeps a top-level field. A
+  refusal's `least_cost` is the quote of the cheapest, and its `suggestion` is null if the caller can't
+  afford that.
 - **Counts** use the request's keys, and each is a total over the whole result. A field that's left
   out is taken to have come back full.
-- **Settle every charge,** even a free one. A caller who leaves too many cheap ones open gets 429
-  `too_many_open_charges`.
-- **Retries.** A write that repeats an `idempotency-key` header within ten minutes isn't done again.
-  A key may have 255 bytes at most. Any write with a longer one gets 400 `idempotency_key_too_long`,
-  and changes nothing. Quotes and other reads ignore the header.
-- **A full memory** gives new charges 507, but doesn't refuse settlements, with or without a key. If
-  there was no room to remember a settlement's key, its repeat gets 404, as any settled charge does,
-  and refunds nothing. Otherwise a repeat gets the first reply. An operator's writes can still use the
-  room that's kept for settlements. So don't add megabytes of schemas or allowances to a full memory,
-  or the largest settlements may fail until there's room again.
+- **Settle every charge,** even a free one. It's *open* until then, and stands in full if it expires. A
+  charge has *unpaid fields* if it has more fields than it costs in points. A caller whose open charges
+  have 100,000 of them gets 429 `too_many_open_charges`.
+- **Retries.** A write that repeats an `idempotency-key` header within ten minutes gets the first reply,
+  and isn't done again. Using that key for another body or path gets 409 `key_reused`, and changes
+  nothing. A refused write doesn't use up its key, and each gateway's or operator's keys are their own.
+- **Long keys.** An idempotency key may have 255 bytes at most. Any write with a longer one gets 400
+  `idempotency_key_too_long`, and changes nothing. Quotes and other reads ignore the header.
+- **A full memory** gives new charges 507, but still takes settlements, with or without a key (see the
+  two warnings below). If there was no room to remember a settlement's key, its repeat gets 404, as any
+  settled charge does, and refunds nothing.
 - **Errors** have an `error` code, a `message` and often the `field` at fault. Malformed input gets
-  400, and input that doesn't fit the schema or the request gets 422.
+  400, and input that doesn't match the schema or the request gets 422.
 
 NOTES.md has the limits and the finer rules.
 
+## Running it for real
+
+Set `HOSTS` to the server's names if it's called by any. Every write logs its caller's name, so don't
+name callers by a secret.
+
+**Give a `minimum_charge` to any schema that allows a free request.** No allowance limits how often a
+free request is sent, and each one's idempotency key and receipt take memory for ten minutes, even
+once it's settled. So a caller with no points can fill the memory, and then everyone's charges get 507.
+
+**Set the memory limit with `STET_MEMORY`,** as in `STET_MEMORY=1G`. Otherwise it's the container's
+limit, or all of the machine's memory. New charges get 507 once data takes 70% of it. These figures
+are measured, and rough:
+
+| Load | What fills 256 MB | Limit that each needs |
+|-|-|-|
+| Small charges, settled at once, with a UUID key on both calls | 310,000 in ten minutes, or 500 a second | 0.5 MB for each one a second |
+| Open charges of one field, with no key | 460,000 | 0.6 KB |
+| The same, with a UUID key | 250,000 | 1.1 KB |
+| Open charges of 2,600 fields | 640 | 160 bytes a field |
+
+Add up your busiest ten minutes, and allow twice that, such as 1 GB for 1,000 small requests a second.
+
+**Give it at least 256 MB.** It starts with less, but settlements may then have no room to work in when
+the memory is full, and be refused.
+
+**Don't add megabytes of schemas or allowances to a full memory.** An operator's writes still work then,
+and use the room that's kept for settlements. The largest settlements may fail until there's room again.
+
+**Correct the machine's clock gradually.** It decides refills and expiries, so a step either way can
+cost callers points or give some away. After a step forward, a charge that was just made may be too
+old to settle, and its retry is then charged again.
+
 ## What's proved, and what's tested
 
-The proofs start from a request that has been read from its JSON, and the time that they're given.
-They take the store and the JSON library on trust. They cover what the server decides, so a call can
-still fail with a 500, or be turned away because the server is busy or full.
+**SPEC.md's three promises are proved,** for every schema, request and allowance:
+1. A quote is never below the actual cost of a result that respects the page sizes.
+2. A suggested request fits the allowance at the moment that it's suggested.
+3. Refills and refunds never lift an allowance above its ceiling.
 
-A charge has *unpaid fields* if it has more fields than it costs in points. A caller whose open
-charges have 100,000 of them is *at the limit*.
+**These are proved too:**
+- **Prices.** Every valid request is quoted by the formula above, or at its minimum charge if that's more.
+- **Charges.** An ordinary charge is made if and only if its caller can afford it, and is under the limit
+  on unpaid fields. A charge of either kind takes exactly the quote of the request that's to be run.
+- **Refusals.** A refusal has the right cost, balance, costliest branch and wait. It suggests a permitted
+  version whenever one is affordable, and fitting picks such a version too.
+- **Refunds.** An open charge can be settled once, with any counts that respect its pages. That refunds
+  exactly the unused part, up to the ceiling, and never the minimum charge.
+- **Balances.** An allowance is never below zero, and refills at exactly its rate unless the clock goes
+  back. Apart from that, only its own charges, their refunds and a lower ceiling change its balance,
+  until an operator removes it.
+- **Roles.** Only someone who's signed in as an operator changes prices or limits.
 
-**Proved for every schema, request and allowance:**
-- A request is priced if and only if it fits its schema, and its least pages are on lists and within
-  their page sizes. Every field in it is priced, with its own page size and the schema's costs, by
-  the formula above, whatever its marks. Its quote is the larger of their total and the schema's
-  minimum charge.
-- The quote is never below the actual cost of counts that respect the page sizes.
-- An ordinary charge is made if and only if its quote is affordable and its caller isn't at the limit.
-  It takes exactly the quote, and a refusal takes nothing. The receipt has the cost, the balance
-  that's left and the expiry that was saved, and the charge keeps its schema's minimum.
-- A refusal has the cost, the balance, the costliest branch with its costs, and the shortest wait in
-  whole seconds after which refilling pays for the request. How its paths are spelled is only tested.
-- A suggested request fits the schema, is quoted at the suggested cost, and fits the allowance as it
-  is at that moment. It's a permitted version of the original, and there's a suggestion whenever any
-  permitted version would fit.
-- No permitted version costs less than `least_cost`, and there's a suggestion if and only if the
-  balance is at least that.
-- For a caller who isn't at the limit, fitting picks the whole request if that's affordable, or else a
-  permitted version that is. It only refuses if there's none, and then the wait is the shortest that
-  pays for `least_cost`.
-- A fitted charge takes exactly the quote of the request that its receipt says to run, and is saved
-  with just that request's fields and pages, and its schema's minimum. It's only made if that's still
-  affordable and, if it was cut, still costs the same.
-- The JSON of a receipt or a refusal says what was decided.
-- A charge can be settled if and only if it's open and the counts respect its pages. That refunds
-  exactly the unused part, up to the ceiling, closes the charge, and gives the right `quoted_cost`,
-  `actual_cost`, `refunded` and `available`. The actual cost is the larger of what the counts cost and
-  the charge's minimum, so the caller has paid at least that minimum even after the refund.
-- Charging and settling leave every other allowance, open charge and schema alone.
-- An allowance is never above its ceiling or below zero. It refills at exactly its rate, however
-  often it's used, as long as the clock doesn't go back.
+The proofs start from a request that has been read from its JSON, and the time that they're given. They
+take the store and the JSON library on trust. They cover what the server decides, so a call can still
+fail with a 500, or be turned away because the server is busy or full. `stet prove --list-claims` lists
+every claim. The rules for stored data, in src/state.stet, are also checked on every change.
 
-**Proved for every route and job, and also checked on every change as the server runs:**
-- Only someone who's signed in as an operator changes prices or limits.
-- A saved schema declares every type that it uses.
-- Each new charge is taken from its caller's allowance, and an open charge is never edited.
-- No charge is opened for a caller who's at the limit. Counting their unpaid fields is only tested.
-  The limit is on fields, and not on memory, which one caller can still fill (see Running it).
-- Apart from its refill, an allowance gains no more than its own unexpired charges that close in the
-  same change. It loses points only to its own new charges or to a lower ceiling, and its refill is
-  never put off. This leaves out an operator's making or removing an allowance.
-- When a charge closes, its caller gets back no more than its cost less its minimum.
+**These are only tested:**
+- Signing in, reading JSON, and saving and showing schemas and limits as the operator sent them.
+- That each route passes on the right caller, request and time, and sends the right reply, with its
+  errors, headers and paths. src/model.tests compares the whole server with a plain model.
+- Which permitted version is suggested, and that its pages couldn't be larger. src/ledger.tests compares
+  that with a slow model.
+- That the version that fitting picks is then charged, or fitted again if its points have gone, and that
+  a refused fitted charge takes nothing.
+- That fitting doesn't slow other callers, and that other charges can't keep overtaking it.
+- Counting unpaid fields, forgetting expired charges, and what happens when the clock steps.
+- Retries, long keys, requests that arrive together, a full memory, crashes and disk faults.
 
-It's also proved that suggestions and costliest branches are worked out while reading the store, and
-never while changing it, which every write would wait for. A caller's own charges may still wait
-while one of theirs is fitted.
+## Checking it
 
-**Only tested:**
-- Sign-in, and reading requests and counts from JSON, which includes a suggestion that's sent back.
-- That schemas, their minimum charges and callers' limits are saved and shown as the operator sent them.
-- That each handler passes on the right caller, request and time, and the rest of the replies:
-  errors, headers, balances, lists, and the JSON of quotes and settlements. src/model.tests compares
-  the whole server with a plain model.
-- Which permitted version is suggested: the optional fields that stay, which pages are cut first, and
-  that none could be larger. src/ledger.tests compares that with a slow model.
-- That the version that fitting picks is then charged, and that a fitted charge that's refused takes
-  nothing.
-- That a request is fitted again if its points have gone, that its caller's other charges can't keep
-  overtaking it, and that fitting doesn't slow other callers.
-- That a retry gets the first receipt, and charges nothing even if that has been forgotten.
-- That a full memory doesn't refuse a settlement, and that every write refuses a long key. The scripts
-  in slow/ try both at full size. Run each by hand, with `PROGRAM`, `PORT` and `URL` as for test/'s.
-- That a charge is forgotten when it expires and no sooner, and what happens when the clock is set
-  back or forward.
-- Requests that arrive together, retries, a full memory, and surviving crashes and disk faults.
+These commands check the proofs, and run the tests and the scripts in test/:
+
+    stet prove --thorough
+    stet test --thorough --scripts
+
+The scripts in slow/ try a full memory and long keys at full size, and take a few minutes. Run each by
+hand, with a free port and an empty data folder:
+
+    stet build
+    DATA=$(mktemp -d) PROGRAM=$PWD/tmp/main PORT=8099 URL=http://127.0.0.1:8099 stet run slow/keys.stet
