@@ -18,16 +18,20 @@ import ../state { State, database }
 // Saves the charge that `f` makes, and returns its receipt, or fails with 507 if memory is full. If
 // `f` returns none, so does this. Nothing is then saved, and the request may try again.
 pub fn write_charge(request: Request, gateway: Gateway, f: Edit<State, Response?>) -> Response? {
-  write(request, gateway, (state, tx) => {
+  response = write(request, gateway, (state, tx) => {
     f(edit state, edit tx) else {
-      // The store only allows a second write if the first was rolled back and then rejected.
       tx.rollback()
-      fail error.new(409, code: "not_charged")
+      http.empty(rolled_back)
     }
-  }) catch error.Error { code: "not_charged", .. } {
-    return none
-  }
+  })
+
+  if response.status == rolled_back { none } else { response }
 }
+
+// The store only allows a second write if the first was rolled back, and then rejected with a 4xx.
+// This one never leaves `write_charge`, and no receipt has it. A failure would do too, but is
+// slower.
+const rolled_back: u16 = 429
 
 // Saves the settlement that `f` makes, even if memory is full.
 pub fn write_settlement(request: Request, gateway: Gateway, f: Edit<State, Response>) -> Response {
